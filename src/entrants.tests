@@ -1,0 +1,41 @@
+fn read_rows(rows: Str) -> List<Player> { read("name,club,seed\n{rows}") }
+
+test "entrants come back tidy and in order of name, with one spelling for each club" {
+  expect read_rows("cy,,\n Bo  Lee ,NORTH , 1\n,,\n\n\"Ames, Al\",North,\n") == [
+    Player { name: "Ames, Al", club: "North" },
+    Player { name: "Bo Lee", club: "North", seed: 1 },
+    Player { name: "cy" },
+  ]
+}
+
+test "a spreadsheet's export is read, whatever its separator and other columns" {
+  separator = each(",", ";", "\t")
+  file = "\u{feff}Seed,Phone,Name, Club\r\n,555,Al,\r\n1,,Bo,East\r\n".replace(",", separator)
+  expect read(file) == [Player { name: "Al" }, Player { name: "Bo", club: "East", seed: 1 }]
+}
+
+test "a list with a mistake is refused" {
+  expect read([0xff]) fails ListError.not_utf8
+  expect read("") fails ListError.missing_column("name")
+  expect read("name,club,seeds\nAl,,1\nBo,,2\n") fails ListError.missing_column("seed")
+  expect read_rows("Al,,\n ,North,\n") fails ListError.bad_name(3)
+  expect read_rows("Al\u{1b}[2J,,\nBo,,\n") fails ListError.bad_name(2)
+  expect read_rows("Al,\u{7},\nBo,,\n") fails ListError.bad_club(2)
+  expect read_rows("Al,,\nBo,,\nAL,East,\n") fails ListError.repeated_name(4, 2)
+  expect read_rows("Al,,1\nBo,,1\n") fails ListError.repeated_seed(3, 2)
+  expect read_rows("Al,,1\nBo,,3\n") fails ListError.missing_seed(2)
+  expect read_rows("Al,,1\n") fails ListError.too_few
+  expect read_rows("Ames, Al,North,\nBo,,\n") fails csv.ParseError { line: 2, .. }
+}
+
+test "a seed is a whole number from 1 up" {
+  seed = each("0", "-1", "1.5", "first", "99999999999999999999")
+  expect read_rows("Al,,{seed}\nBo,,\n") fails ListError.bad_seed(2)
+}
+
+test "a damaged list is read or refused, without a panic" (position: u16, byte: u8) {
+  var file = copy "name,club,seed\n\"Ames, Al\",North,1\nZoë,,2\nBo,north,\n".bytes
+  file[Int(position) % file.size] = byte
+  entrants = read(file) catch _ { return }
+  expect entrants.size >= 2
+}

@@ -1,0 +1,28 @@
+// Who is in a tournament.
+import unicode
+
+// A player's or a club's name. It's safe to print, and fits on one line.
+pub type Name = Text where not it.is_empty() and it.chars.all(c => not c.is_unsafe_to_print())
+
+// 1 is the strongest.
+pub type Seed = Int where it >= 1
+
+// Clubmates have exactly the same `club`, since the list's spellings are unified as it's read.
+pub data Player { name: Name, club: Name? = none, seed: Seed? = none }
+
+// Returns the text with single spaces between its words, and none around them.
+pub fn tidy(typed: Str) -> Text { unicode.words(typed).join(" ") }
+
+// Names have the same key if they differ only in case, spacing, invisible characters or how an
+// accent was typed.
+pub fn key(name: Str) -> Text {
+  var visible = ""
+  for c in name.chars {
+    if not unicode.is_default_ignorable(c) { visible.push_char(c) }
+  }
+
+  unicode.name_key(tidy(visible))
+}
+
+expect key(" ZOË  Lee") == key("zoe\u{308} Lee\u{200b}")
+expect key("Zoe Lee") != key("Zoë Lee")
