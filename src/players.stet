@@ -10,6 +10,9 @@ pub type Seed = Int where it >= 1
 // Clubmates have exactly the same `club`, since the list's spellings are unified as it's read.
 pub data Player { name: Name, club: Name? = none, seed: Seed? = none }
 
+// A lower rank is stronger, and unseeded players share the last one.
+pub fn Player.rank(self) -> Int { @seed else Int.max_value() }
+
 // Returns the text with single spaces between its words, and none around them.
 pub fn tidy(typed: Str) -> Text { unicode.words(typed).join(" ") }
 

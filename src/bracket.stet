@@ -1,0 +1,21 @@
+// A bracket is its first-round matches from top to bottom. The winners of neighboring matches meet
+// in the next round, and a player's place is the index of their match.
+import ./players { Player }
+
+// `first` has a bye if there's no `second`, and is never the lower seed of the two.
+pub data Match { first: Player, second: Player? = none }
+
+pub fn Match.is_bye(self) -> Bool { @second is none }
+
+pub fn Match.players(self) -> List<Player> {
+  if @second is some(second) { [@first, second] } else { [@first] }
+}
+
+pub fn players_in(matches: [Match]) -> List<Player> { matches.flat_map(pair => pair.players()) }
+
+// Returns the number of matches in the smallest bracket that holds this many players.
+pub fn match_count(player_count: Size) -> Int {
+  var count = 1
+  while 2 * count < player_count { count *= 2 }
+  count
+}

@@ -1,0 +1,72 @@
+// Sample fields, and the spec's rules in a slow and obvious form that shares no logic with the
+// program.
+import ./bracket { Match }
+import ./players { Player }
+
+// Makes a player for each letter of `clubs`, where "-" means no club. The first ones are the seeds.
+pub fn field(clubs: Str, seed_count: Int) -> List<Player> {
+  var entrants = List<Player>()
+  for at, club in clubs.char_list() {
+    var player = Player { name: "P{(at + 1).zero_pad(3)}" }
+    if club != '-' { player.club = "{club}" }
+    if at < seed_count { player.seed = at + 1 }
+    entrants.push(player)
+  }
+
+  entrants
+}
+
+// Returns the index of each player's match, by name.
+pub fn places(matches: [Match]) -> Map<Text, Int> {
+  var found = Map<Text, Int>()
+  for at, pair in matches {
+    found[pair.first.name] = at
+    if pair.second is some(second) { found[second.name] = at }
+  }
+
+  found
+}
+
+pub fn holds_everyone_once(matches: [Match], entrants: [Player]) -> Bool {
+  matches.size.count_ones() == 1
+    and matches.size < entrants.size
+    and matches.sum(pair => if pair.second is none { 1 } else { 2 }) == entrants.size
+    and entrants.all(player => matches.any(pair => pair.first == player or pair.second == player))
+}
+
+// Returns each seed's number and the index of their match.
+fn seed_places(matches: [Match]) -> List<(Int, Int)> {
+  var found = List<(Int, Int)>()
+  for at, pair in matches {
+    if pair.first.seed is some(seed) { found.push((seed, at)) }
+    if pair.second?.seed is some(seed) { found.push((seed, at)) }
+  }
+
+  found
+}
+
+pub fn gives_byes_to_top_seeds(matches: [Match]) -> Bool {
+  seed_places(matches).all(((seed, at)) => {
+    matches[at].second is none
+      or matches.all(pair => pair.second is not none or (pair.first.seed is some(s) and s < seed))
+  })
+}
+
+// The top 2 are in different halves, the top 4 in different quarters, and so on.
+pub fn spreads_seeds(matches: [Match]) -> Bool {
+  seeds = seed_places(matches)
+  var top = 2
+  while top <= matches.size {
+    sections = seeds.filter(((seed, _)) => seed <= top).map(((_, at)) => at * top / matches.size)
+    if Set.of(sections).size < sections.size { return false }
+    top *= 2
+  }
+
+  true
+}
+
+pub fn keeps_limits(matches: [Match], entrants: [Player]) -> Bool {
+  holds_everyone_once(matches, entrants)
+    and gives_byes_to_top_seeds(matches)
+    and spreads_seeds(matches)
+}
