@@ -7,6 +7,15 @@ pub data Match { first: Player, second: Player? = none }
 
 pub fn Match.is_bye(self) -> Bool { @second is none }
 
+pub fn Match.has_club(self, club: Str) -> Bool {
+  @first.is_in(club) or (@second is some(second) and second.is_in(club))
+}
+
+// A clash is a match between clubmates.
+pub fn Match.is_clash(self) -> Bool {
+  @first.club is some(club) and @second is some(second) and second.is_in(club)
+}
+
 pub fn Match.players(self) -> List<Player> {
   if @second is some(second) { [@first, second] } else { [@first] }
 }

@@ -70,3 +70,49 @@ pub fn keeps_limits(matches: [Match], entrants: [Player]) -> Bool {
     and gives_byes_to_top_seeds(matches)
     and spreads_seeds(matches)
 }
+
+pub fn clash_count(matches: [Match]) -> Int {
+  matches.count(pair => pair.first.club is not none and pair.first.club == pair.second?.club)
+}
+
+// Who plays whom in a first round, as indexes into the entrants.
+pub type Pairings = List<(Int, Int)>
+
+// Tries every bracket for a field of up to 8, and returns the pairings of those within the limits.
+pub fn legal_pairings(entrants: [Player]) -> List<Pairings> {
+  var found = Set<Pairings>()
+  try_every_bracket(entrants, [], entrants, edit found)
+  found.keys()
+}
+
+fn try_every_bracket(entrants: [Player], done: [Match], left: [Player], edit found: Set<Pairings>) {
+  if left.is_empty() and keeps_limits(done, entrants) {
+    pairs =
+      done.filter_map(pair => (try entrants.find(pair.first), try entrants.find(try pair.second)))
+    found.add(pairs.sorted())
+  }
+
+  if done.size == 4 { return }
+  for at, first in left {
+    rest = left.filter(player => player != first)
+    try_every_bracket(entrants, done + [Match { first }], rest, edit found)
+    for second in left[at + 1..] {
+      others = rest.filter(player => player != second)
+      try_every_bracket(entrants, done + [Match { first, second }], others, edit found)
+    }
+  }
+}
+
+pub fn fewest_clashes(entrants: [Player], legal: [Pairings]) -> Int {
+  counts = legal.map(pairs => {
+    pairs.count(((a, b)) => entrants[a].club is not none and entrants[a].club == entrants[b].club)
+  })
+
+  counts.min() else panic("every field has a legal bracket")
+}
+
+// Returns every way to give this many players one of two clubs, or none, in the form `field` takes.
+pub fn every_club_list(size: Int) -> List<Text> {
+  if size == 0 { return [""] }
+  every_club_list(size - 1).flat_map(start => ["{start}a", "{start}b", "{start}-"])
+}

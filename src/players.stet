@@ -13,6 +13,8 @@ pub data Player { name: Name, club: Name? = none, seed: Seed? = none }
 // A lower rank is stronger, and unseeded players share the last one.
 pub fn Player.rank(self) -> Int { @seed else Int.max_value() }
 
+pub fn Player.is_in(self, club: Str) -> Bool { @club is some(own) and own == club }
+
 // Returns the text with single spaces between its words, and none around them.
 pub fn tidy(typed: Str) -> Text { unicode.words(typed).join(" ") }
 
