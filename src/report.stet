@@ -1,0 +1,100 @@
+// What the command prints.
+import unicode
+import ./bracket { Match }
+import ./draw { Draw }
+import ./players { Player }
+
+const round_width = 6
+
+pub fn of_draw(drawn: Draw) -> Text {
+  [summary(drawn), tree(drawn.matches), clashes(drawn.matches)].join("\n")
+}
+
+fn summary(drawn: Draw) -> Text {
+  everyone = bracket.players_in(drawn.matches)
+  counts = [
+    everyone.size.with_noun("player", "players"),
+    everyone.count(player => player.seed is not none).with_noun("seed", "seeds"),
+    drawn.matches.count(pair => pair.is_bye()).with_noun("bye", "byes"),
+  ]
+  "Draw number {drawn.number}: {counts.join(", ")}\n"
+}
+
+fn clashes(matches: [Match]) -> Text {
+  var lines = ""
+  for at, pair in matches {
+    if pair.is_clash() and pair.first.club is some(club) and pair.second is some(second) {
+      lines.add("  Match {at + 1}: {pair.first.name} v {second.name} ({club})\n")
+    }
+  }
+
+  if lines.is_empty() { return "No clubmates meet in the first round.\n" }
+  "Unavoidable club clashes in the first round:\n{lines}"
+}
+
+// Draws the bracket, with a row for each player or bye, and a row between each two for a match.
+fn tree(matches: [Match]) -> Text {
+  labels = line_labels(matches)
+  margin = "Match {matches.size}  ".size
+  width = labels.map(text => unicode.display_width(text)).max() else panic("a bracket has a match")
+  round_count = labels.size.trailing_zeros()
+
+  var heading = " ".repeat(margin + width + 1)
+  for round in 1..=round_count {
+    heading.add(round_name(labels.size >> (round - 1)).pad_start(round_width))
+  }
+
+  var text = "{heading}\n"
+  for row in 1..2 * labels.size {
+    var line = if row % 2 == 1 {
+      " ".repeat(margin) + unicode.pad_end("{labels[row / 2]} ", width + 1, '─')
+    } else if row % 4 == 2 {
+      "Match {row / 4 + 1}".pad_end(margin + width + 1)
+    } else {
+      " ".repeat(margin + width + 1)
+    }
+
+    for round in 1..=round_count { line.add(branch(row, round)) }
+    if row == labels.size { line.add("── Winner") }
+    text.add("{line.trim_end()}\n")
+  }
+
+  text
+}
+
+// Every other match is turned over, so that the bracket mirrors itself as printed draws do.
+fn line_labels(matches: [Match]) -> List<Text> {
+  var labels = List<Text>()
+  for at, pair in matches {
+    first = label(pair.first)
+    second = if pair.second is some(player) { label(player) } else { "(bye)" }
+    labels.extend(if at % 2 == 0 { [first, second] } else { [second, first] })
+  }
+
+  labels
+}
+
+fn label(player: Player) -> Text {
+  seed = if player.seed is some(rank) { "[{rank}] " } else { "" }
+  club = if player.club is some(name) { " ({name})" } else { "" }
+  "{seed}{player.name}{club}"
+}
+
+fn round_name(players_left: Int) -> Text {
+  match players_left {
+    2 => "Final"
+    4 => "SF"
+    8 => "QF"
+    else => "R{players_left}"
+  }
+}
+
+// Returns one round's part of a row, `round_width` columns wide. Both are counted from 1.
+fn branch(row: Int, round: Int) -> Str {
+  reach = 1 << (round - 1)  // How far a match's row is from the rows of the two who play in it.
+  offset = row % (4 * reach) - 2 * reach
+  if offset == -reach { return "─────┐" }
+  if offset == reach { return "─────┘" }
+  if offset == 0 { return "     ├" }
+  if offset.abs() < reach { "     │" } else { "      " }
+}
