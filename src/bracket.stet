@@ -20,7 +20,19 @@ pub fn Match.players(self) -> List<Player> {
   if @second is some(second) { [@first, second] } else { [@first] }
 }
 
-pub fn players_in(matches: [Match]) -> List<Player> { matches.flat_map(pair => pair.players()) }
+pub spec fn everyone_in(matches: [Match]) -> [Player] {
+  matches.flat_map(pair => if pair.second is some(second) {
+    [pair.first, second]
+  } else {
+    [pair.first]
+  })
+}
+
+pub fn players_in(matches: [Match]) -> List<Player> {
+  claim result == everyone_in(matches)
+
+  matches.flat_map(pair => pair.players())
+}
 
 // Returns the number of matches in the smallest bracket that holds this many players.
 pub fn match_count(player_count: Size) -> Int {

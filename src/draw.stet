@@ -11,7 +11,7 @@ pub type Draw { pub readonly number: Int, pub readonly matches: List<Match> }
 
 // The entrants are as `entrants.read` returns them.
 pub fn make(entrants: [Player], number: Int) -> Draw uses nothing {
-  claim is_permutation(bracket.players_in(result.matches), entrants)
+  claim is_permutation(bracket.everyone_in(result.matches), entrants)
 
   var lots = random.new(number)
   var matches = placing.place(entrants, edit lots)
@@ -22,7 +22,7 @@ pub fn make(entrants: [Player], number: Int) -> Draw uses nothing {
 
 // Stops the program, so that a bug can't print or save an unfair draw.
 fn insist_on_rules(matches: [Match], entrants: [Player]) {
-  claim rules.are_kept(matches) and is_permutation(bracket.players_in(matches), entrants)
+  claim rules.are_kept(matches) and is_permutation(bracket.everyone_in(matches), entrants)
 
   if rules.flaw(matches) is some(flaw) { panic("the new draw is wrong: {flaw.message}") }
   placed = bracket.players_in(matches).sorted_by(player => player.name[..])

@@ -1,5 +1,7 @@
 // The rules that a bracket has to keep, and the check that every draw goes through. The check
 // shares no logic with the code that places the players.
+part fewest_clashes
+
 import ./bracket { Match }
 import ./players { Player }
 
