@@ -20,6 +20,12 @@ pub fn make(entrants: [Player], number: Int) -> Draw uses nothing {
   Draw { number, matches }
 }
 
+// Takes back a draw that was saved, which someone may have edited since.
+pub fn restore(number: Int, take matches: List<Match>) -> Draw {
+  if rules.flaw(matches) is some(flaw) { fail flaw }
+  Draw { number, matches }
+}
+
 // Stops the program, so that a bug can't print or save an unfair draw.
 fn insist_on_rules(matches: [Match], entrants: [Player]) {
   claim rules.are_kept(matches) and is_permutation(bracket.everyone_in(matches), entrants)

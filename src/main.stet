@@ -3,20 +3,23 @@ import cli
 import csv
 import io
 import system
-import ./draw
+import ./draw { Draw }
 import ./entrants
 import ./report
+import ./saved
 
 // Makes a reproducible draw for a knockout tournament.
 type Command =
   | make(entrants: cli.File, Make)  // draw a CSV list with the columns name, club and seed
+  | show(draw: cli.File)            // print a saved draw
 
 data Make {
-  number: Int,  // any whole number, which decides the chance placements
+  number: Int,      // any whole number, which decides the chance placements
+  save: cli.File?,  // keep the draw in this new file, for show and withdraw
 }
 
 Command is cli.Cli
-Make is cli.Cli { number as "-n --number N" }
+Make is cli.Cli { number as "-n --number N", save as "-s --save DRAW" }
 
 // What was asked can't be done with this list or draw.
 data Refusal { message: Text }
@@ -32,12 +35,33 @@ fn make(list: cli.File, options: Make) -> Text {
     fail Refusal { message: "{list.text()}: {reason}" }
   }
 
-  report.of_draw(draw.make(field, options.number))
+  drawn = draw.make(field, options.number)
+  if options.save is some(target) { save_new(target, drawn) }
+  report.of_draw(drawn)
+}
+
+// Saving the very same draw again is harmless, so a command can be repeated.
+fn save_new(target: cli.File, drawn: Draw) {
+  contents = saved.encode(drawn)
+  io.update(target.path(), existing => {
+    if existing is some(other) and other != contents {
+      fail Refusal { message: "{target.text()} already holds something else, so nothing was saved" }
+    }
+
+    contents
+  })
+}
+
+fn load(file: cli.File, contents: [u8]) -> Draw {
+  saved.decode(contents) catch e {
+    fail Refusal { message: "{file.text()} isn't a valid draw: {e.reason}" }
+  }
 }
 
 fn run(command: Command) -> Text {
   match command {
     :make(list, options) => make(list, options)
+    :show(file) => report.of_draw(load(file, io.read(file.path())))
   }
 }
 

@@ -1,6 +1,8 @@
 // These tests run the real main on a simulated machine.
 import random
-import server/scenarios { CommandResult, run_command, write_file }
+import server/scenarios {
+  CommandResult, check_all_or_nothing, check_concurrent, read_file, run_command, write_file,
+}
 
 const six = """
   name,club,seed
@@ -59,4 +61,44 @@ test "make says what's wrong with its input" with scenarios {
     expect run_command("make six.csv").exit_code == 2
     expect run_command("make six.csv -n 1.5").exit_code == 2
   })
+}
+
+const make_six = "make six.csv -n 42 --save d.json"
+
+test "show prints the draw that make saved" with scenarios {
+  with_tool(() => {
+    expect run_command(make_six) == CommandResult { stdout: six_drawn }
+    expect run_command("show d.json") == CommandResult { stdout: six_drawn }
+  })
+}
+
+test "make can be repeated, but replaces neither another draw nor the list" with scenarios {
+  with_tool(() => {
+    _ = run_command(make_six)
+    expect run_command(make_six) == CommandResult { stdout: six_drawn }
+    target = each("d.json", "six.csv")
+    before = read_file(target)
+    expect run_command("make six.csv -n 43 --save {target}")
+      == failure(1, "{target} already holds something else, so nothing was saved")
+    expect read_file(target) == before
+  })
+}
+
+test "a saved draw that was edited to break a rule is refused" with scenarios {
+  with_tool(() => {
+    _ = run_command(make_six)
+    file = read_file("d.json") else panic("it was saved")
+    write_file("d.json", file.replace("Eli Fox", "Ann Lee"))
+    expect run_command("show d.json")
+      == failure(1, "d.json isn't a valid draw: a name is in it twice")
+    expect run_command("show six.csv").exit_code == 1
+  })
+}
+
+test "a draw is saved whole or not at all" with scenarios {
+  with_tool(() => check_all_or_nothing(make_six, reads: ["show d.json"]))
+}
+
+test "of two draws saved to one file at once, only one is kept and printed" with scenarios {
+  with_tool(() => check_concurrent(make_six, "make six.csv -n 43 --save d.json"))
 }

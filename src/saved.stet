@@ -1,0 +1,20 @@
+// The file that keeps a draw. It holds the bracket itself, so that it doesn't depend on the list of
+// entrants, which may change.
+import json { Json }
+import ./bracket { Match }
+import ./draw { Draw }
+
+data SavedDraw { number: Int, matches: List<Match> }
+SavedDraw is Json { is_saved = true }
+
+pub data Invalid { reason: Text }
+
+pub fn encode(drawn: Draw) -> List<u8> {
+  file = SavedDraw { number: drawn.number, matches: drawn.matches }
+  "{json.pretty(json.encode(file))}\n".into_bytes()
+}
+
+pub fn decode(contents: [u8]) -> Draw {
+  file = json.decode_saved<SavedDraw>(contents) catch e { fail Invalid { reason: "{e}" } }
+  draw.restore(file.number, file.matches) catch flaw { fail Invalid { reason: flaw.message } }
+}
