@@ -3,10 +3,15 @@ import random
 import ./bracket { Match }
 import ./clubs
 import ./placing
-import ./players { Player }
+import ./players { Name, Player }
+import ./revising
 import ./rules
 
-pub type Draw { pub readonly number: Int, pub readonly matches: List<Match> }
+pub type Draw {
+  pub readonly number: Int,
+  pub readonly withdrawn: List<Name> = [],  // in the order that they left
+  pub readonly matches: List<Match>,
+}
   claim rules.are_kept(@matches)
 
 // The entrants are as `entrants.read` returns them.
@@ -20,10 +25,45 @@ pub fn make(entrants: [Player], number: Int) -> Draw uses nothing {
   Draw { number, matches }
 }
 
+pub type WithdrawalError = not_entered | already_withdrawn | last_two
+
+// Finds a player by a name as someone typed it.
+pub fn Draw.player_named(self, name: Str) -> Player {
+  key = players.key(name)
+  if @withdrawn.any(gone => players.key(gone) == key) { fail WithdrawalError.already_withdrawn }
+  bracket.players_in(@matches).first_where(player => players.key(player.name) == key)
+    else fail WithdrawalError.not_entered
+}
+
+pub fn Draw.without(self, leaver: Player) -> Draw uses nothing {
+  require bracket.players_in(@matches).has(leaver)
+  claim fails == (bracket.everyone_in(@matches).count(player => player != leaver) < 2)
+  claim if succeeds {
+    is_permutation(
+      bracket.everyone_in(result.matches),
+      bracket.everyone_in(@matches)
+        .filter(player => player != leaver)
+        .map(player => player.after_withdrawal_of(leaver)),
+    )
+  }
+
+  remaining = bracket.players_in(@matches)
+    .filter(player => player != leaver)
+    .map(player => player.after_withdrawal_of(leaver))
+  if remaining.size < 2 { fail WithdrawalError.last_two }
+
+  // Each withdrawal has lots of its own, which also come from the organizer's number.
+  var lots = random.stream(@number, @withdrawn.size + 1)
+  var matches = revising.without(leaver, @matches, edit lots)
+  clubs.separate(edit matches, edit lots)
+  insist_on_rules(matches, remaining)
+  Draw { number: @number, withdrawn: @withdrawn + [leaver.name], matches }
+}
+
 // Takes back a draw that was saved, which someone may have edited since.
-pub fn restore(number: Int, take matches: List<Match>) -> Draw {
+pub fn restore(number: Int, take withdrawn: List<Name>, take matches: List<Match>) -> Draw {
   if rules.flaw(matches) is some(flaw) { fail flaw }
-  Draw { number, matches }
+  Draw { number, withdrawn, matches }
 }
 
 // Stops the program, so that a bug can't print or save an unfair draw.

@@ -15,6 +15,19 @@ pub fn Player.rank(self) -> Int { @seed else Int.max_value() }
 
 pub fn Player.is_in(self, club: Str) -> Bool { @club is some(own) and own == club }
 
+// The seeds below the leaver move up one.
+pub fn Player.after_withdrawal_of(self, leaver: Player) -> Player {
+  claim result.name == @name and result.club == @club
+  claim if @seed is some(own) and leaver.seed is some(gone) and own > gone {
+    result.seed is some(now) and now == own - 1
+  } else {
+    result.seed == @seed
+  }
+
+  own = @seed else return self
+  if own > leaver.rank() { Player { ..self, seed: own - 1 } } else { self }
+}
+
 // Returns the text with single spaces between its words, and none around them.
 pub fn tidy(typed: Str) -> Text { unicode.words(typed).join(" ") }
 

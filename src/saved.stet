@@ -3,18 +3,21 @@
 import json { Json }
 import ./bracket { Match }
 import ./draw { Draw }
+import ./players { Name }
 
-data SavedDraw { number: Int, matches: List<Match> }
+data SavedDraw { number: Int, withdrawn: List<Name>, matches: List<Match> }
 SavedDraw is Json { is_saved = true }
 
 pub data Invalid { reason: Text }
 
 pub fn encode(drawn: Draw) -> List<u8> {
-  file = SavedDraw { number: drawn.number, matches: drawn.matches }
+  file = SavedDraw { number: drawn.number, withdrawn: drawn.withdrawn, matches: drawn.matches }
   "{json.pretty(json.encode(file))}\n".into_bytes()
 }
 
 pub fn decode(contents: [u8]) -> Draw {
   file = json.decode_saved<SavedDraw>(contents) catch e { fail Invalid { reason: "{e}" } }
-  draw.restore(file.number, file.matches) catch flaw { fail Invalid { reason: flaw.message } }
+  draw.restore(file.number, file.withdrawn, file.matches) catch flaw {
+    fail Invalid { reason: flaw.message }
+  }
 }

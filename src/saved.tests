@@ -1,9 +1,11 @@
 import ./model
 
 test "a draw reads back as it was saved" (number: Int) {
-  drawn = draw.make(model.field("aab-bac", 3), number)
+  field = model.field("aab-bac", 3)
+  drawn = draw.make(field, number).without(field[1])
   restored = decode(encode(drawn))
   expect restored.number == number and restored.matches == drawn.matches
+  expect restored.withdrawn == ["P002"]
 }
 
 test "a damaged file is read or refused, without a panic" (position: u16, byte: u8) {

@@ -1,0 +1,90 @@
+import ./model
+
+// The field without one player, and with the seeds that are left numbered from 1 again.
+fn field_without(field: [Player], leaver: Player) -> List<Player> {
+  var rest = field.filter(player => player.name != leaver.name)
+  for at, edit player in rest {
+    if player.seed is not none { player.seed = at + 1 }
+  }
+
+  rest
+}
+
+// Where a bracket halves, matches 1 and 2 count as the same place as the new match 1, and so on.
+fn moved_count(before: Draw, after: Draw) -> Int {
+  was = model.places(before.matches)
+  merged = before.matches.size / after.matches.size
+  model.places(after.matches)
+    .count((name, at) => was.get(name).map(old_at => old_at / merged) != at)
+}
+
+// The bracket with everyone who is left in the same place, if that fills each match.
+fn undisturbed(before: Draw, rest: [Player], match_count: Int) -> List<Match>? {
+  was = model.places(before.matches)
+  merged = before.matches.size / match_count
+  var matches = List<Match>()
+  for at in 0..match_count {
+    group = rest.filter(player => was.get(player.name).map(old_at => old_at / merged) == at)
+    if group.size > 2 { return none }
+    matches.push(Match { first: try group.first(), second: group.get(1) })
+  }
+
+  matches
+}
+
+test "any withdrawal from a small field keeps the rules, and moves nobody if that would do" {
+  size = each(3..=8)
+  seed_count = each(0..=size)
+  for leaver_at in 0..size {
+    plain = model.field("-".repeat(size), seed_count)
+    legal = model.legal_pairings(field_without(plain, plain[leaver_at]))
+    for number, clubs in model.every_club_list(size) {
+      field = model.field(clubs, seed_count)
+      rest = field_without(field, field[leaver_at])
+      before = make(field, number)
+      after = before.without(field[leaver_at])
+      fewest = model.fewest_clashes(rest, legal)
+      expect model.keeps_limits(after.matches, rest) and model.clash_count(after.matches) == fewest
+      if undisturbed(before, rest, after.matches.size) is some(still)
+          and model.keeps_limits(still, rest)
+          and model.clash_count(still) == fewest {
+        expect moved_count(before, after) == 0
+      }
+    }
+  }
+}
+
+type FieldSize = Int where 3 <= it <= 70
+type ClubCount = Int where 1 <= it <= 5
+
+test "the rules hold as players leave one by one, down to the last two" (
+  size: FieldSize,
+  club_count: ClubCount,
+  number: Int,
+) {
+  var rng = random.new(number)
+  letters = List.filled_by(size, _ => "aab-c"[rng.below(club_count)..].first_bytes(1)).join("")
+  var field = model.field(letters, rng.below(size + 1))
+  var drawn = make(field, number)
+  while field.size > 2 {
+    leaver = field[rng.below(field.size)]
+    drawn = drawn.without(drawn.player_named(leaver.name))
+    field = field_without(field, leaver)
+    expect model.keeps_limits(drawn.matches, field)
+  }
+
+  expect drawn.without(field[0]) fails WithdrawalError.last_two
+}
+
+test "without clubs, a withdrawal moves at most a seed from each tier, and two opponents" {
+  size = each(3..=34)
+  for seed_count in 0..=size {
+    field = model.field("-".repeat(size), seed_count)
+    before = make(field, seed_count)
+    tier_count = before.matches.size.trailing_zeros()
+    for leaver in field {
+      limit = if leaver.seed is none { 1 } else { tier_count + 2 }
+      expect moved_count(before, before.without(leaver)) <= limit
+    }
+  }
+}
