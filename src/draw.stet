@@ -25,7 +25,11 @@ pub fn make(entrants: [Player], number: Int) -> Draw uses nothing {
   Draw { number, matches }
 }
 
-pub type WithdrawalError = not_entered | already_withdrawn | last_two
+pub table WithdrawalError | message: Str {
+  not_entered             | "nobody in the draw has that name"
+  already_withdrawn       | "they have already withdrawn"
+  last_two                | "only two players are left, so the other wins without playing"
+}
 
 // Finds a player by a name as someone typed it.
 pub fn Draw.player_named(self, name: Str) -> Player {

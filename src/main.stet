@@ -10,8 +10,9 @@ import ./saved
 
 // Makes a reproducible draw for a knockout tournament.
 type Command =
-  | make(entrants: cli.File, Make)  // draw a CSV list with the columns name, club and seed
-  | show(draw: cli.File)            // print a saved draw
+  | make(entrants: cli.File, Make)        // draw a CSV list with the columns name, club and seed
+  | show(draw: cli.File)                  // print a saved draw
+  | withdraw(draw: cli.File, name: Text)  // take a player out of a saved draw, and revise it
 
 data Make {
   number: Int,      // any whole number, which decides the chance placements
@@ -52,6 +53,22 @@ fn save_new(target: cli.File, drawn: Draw) {
   })
 }
 
+// Other runs wait while the file is being revised, so no withdrawal is lost.
+fn withdraw(file: cli.File, name: Str) -> Text {
+  var output = ""
+  io.update(file.path(), existing => {
+    before = load(file, existing else fail io.error(file.path(), :missing))
+    leaver = before.player_named(name)
+    after = before.without(leaver)
+    output = report.of_withdrawal(leaver, before, after)
+    saved.encode(after)
+  }) catch draw.WithdrawalError(reason) {
+    fail Refusal { message: "can't withdraw \"{name}\": {reason.message}" }
+  }
+
+  output
+}
+
 fn load(file: cli.File, contents: [u8]) -> Draw {
   saved.decode(contents) catch e {
     fail Refusal { message: "{file.text()} isn't a valid draw: {e.reason}" }
@@ -62,6 +79,7 @@ fn run(command: Command) -> Text {
   match command {
     :make(list, options) => make(list, options)
     :show(file) => report.of_draw(load(file, io.read(file.path())))
+    :withdraw(file, name) => withdraw(file, name)
   }
 }
 

@@ -14,8 +14,9 @@ const six = """
   Zoë Kim,,
   """
 
-// A change to this file means that draws which were already published can't be reproduced.
+// A change to these files means that draws which were already published can't be reproduced.
 const six_drawn: Str = embed "../test/six.out"
+const six_revised: Str = embed "../test/six-without-ann.out"
 
 fn with_tool(scene: fn()) {
   scenarios.run(main, autostart: false, files: [("six.csv", six)], scene)
@@ -101,4 +102,51 @@ test "a draw is saved whole or not at all" with scenarios {
 
 test "of two draws saved to one file at once, only one is kept and printed" with scenarios {
   with_tool(() => check_concurrent(make_six, "make six.csv -n 43 --save d.json"))
+}
+
+test "withdraw lists the changes, and saves the revised draw" with scenarios {
+  with_tool(() => {
+    _ = run_command(make_six)
+    expect run_command("withdraw d.json 'ann  LEE'") == CommandResult { stdout: six_revised }
+    shown = run_command("show d.json").stdout
+    expect shown.starts_with("Draw number 42: 5 players") and six_revised.ends_with(shown)
+    expect run_command(make_six).exit_code == 1  // That would undo the withdrawal.
+    expect run_command("withdraw d.json 'Eli Fox'").stdout
+      .starts_with("Eli Fox (South) has withdrawn.\nThe bracket is now half the size")
+  })
+}
+
+test "a withdrawal that's refused changes nothing" with scenarios {
+  with_tool(() => {
+    write_file("three.csv", "name,club,seed\nAl,,\nBo,,\nCy,,\n")
+    _ = run_command("make three.csv -n 1 --save d.json")
+    expect run_command("withdraw d.json Al").exit_code == 0
+    before = read_file("d.json")
+    expect run_command("withdraw d.json Al")
+      == failure(1, `can't withdraw "Al": they have already withdrawn`)
+    expect run_command("withdraw d.json Di")
+      == failure(1, `can't withdraw "Di": nobody in the draw has that name`)
+    expect run_command("withdraw d.json Bo") == failure(
+      1,
+      `can't withdraw "Bo": only two players are left, so the other wins without playing`,
+    )
+    expect read_file("d.json") == before
+    expect run_command("withdraw x Al") == failure(2, "x: no such file or folder")
+    expect read_file("x") is none
+  })
+}
+
+test "a withdrawal is saved whole or not at all" with scenarios {
+  with_tool(() => {
+    _ = run_command(make_six)
+    check_all_or_nothing("withdraw d.json 'Ann Lee'", reads: ["show d.json"])
+  })
+}
+
+test "a withdrawal and another command at once act as if they took turns" with scenarios {
+  other = each("withdraw d.json 'Eli Fox'", "withdraw d.json 'Ann Lee'", "show d.json", make_six)
+  with_tool(() => {
+    _ = run_command(make_six)
+    check_concurrent("withdraw d.json 'Ann Lee'", other)
+  })
 }

@@ -10,6 +10,47 @@ pub fn of_draw(drawn: Draw) -> Text {
   [summary(drawn), tree(drawn.matches), clashes(drawn.matches)].join("\n")
 }
 
+// Says who has to be told of a change, and then shows the revised draw.
+pub fn of_withdrawal(leaver: Player, before: Draw, after: Draw) -> Text {
+  var text = "{label(leaver)} has withdrawn.\n"
+  has_lower_seeds = bracket.players_in(before.matches)
+    .any(player => player.seed is some(seed) and seed > leaver.rank())
+  if has_lower_seeds { text.add("The seeds below move up one.\n") }
+  if after.matches.size < before.matches.size {
+    text.add("The bracket is now half the size, so the matches have new numbers.\n")
+  }
+
+  [text, changes(before.matches, after.matches), of_draw(after)].join("\n")
+}
+
+// Lists everyone whose match or opponent has changed.
+fn changes(before: [Match], after: [Match]) -> Text {
+  old_fixtures = fixtures(before)
+  var rows: List<List<Text>> = [["Player", "Was", "Now"]]
+  for name, now in fixtures(after) {
+    was = old_fixtures.get(name) else panic("a withdrawal adds no players")
+    if was != now { rows.push([name, was, now]) }
+  }
+
+  if rows.size == 1 { return "Nobody's match or opponent changes.\n" }
+  unicode.format_table(rows, [])
+}
+
+// Describes each player's first round, by name.
+fn fixtures(matches: [Match]) -> Map<Text, Text> {
+  var found = Map<Text, Text>()
+  for at, pair in matches {
+    if pair.second is some(second) {
+      found[pair.first.name] = "match {at + 1} v {second.name}"
+      found[second.name] = "match {at + 1} v {pair.first.name}"
+    } else {
+      found[pair.first.name] = "match {at + 1}, bye"
+    }
+  }
+
+  found
+}
+
 fn summary(drawn: Draw) -> Text {
   everyone = bracket.players_in(drawn.matches)
   counts = [
@@ -17,7 +58,9 @@ fn summary(drawn: Draw) -> Text {
     everyone.count(player => player.seed is not none).with_noun("seed", "seeds"),
     drawn.matches.count(pair => pair.is_bye()).with_noun("bye", "byes"),
   ]
-  "Draw number {drawn.number}: {counts.join(", ")}\n"
+  var text = "Draw number {drawn.number}: {counts.join(", ")}\n"
+  if not drawn.withdrawn.is_empty() { text.add("Withdrawn: {drawn.withdrawn.join("; ")}\n") }
+  text
 }
 
 fn clashes(matches: [Match]) -> Text {

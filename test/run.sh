@@ -9,9 +9,16 @@ awk 'BEGIN {
   for (i = 1; i <= 40000; i++) print "P" i "," (i % 4 ? "Big" : "C" i % 100) "," (i <= 64 ? i : "")
 }' > list.csv
 
-"$PROGRAM" make list.csv --number 7 > first
+"$PROGRAM" make list.csv --number 7 --save draw.json > first
 "$PROGRAM" make list.csv --number 7 | cmp - first
 "$PROGRAM" make list.csv --number 8 | tail -n +2 > other
 if tail -n +2 first | cmp -s - other; then echo "another number gave the same draw"; exit 1; fi
 test "$(head -n 1 first)" = "Draw number 7: 40,000 players, 64 seeds, 25,536 byes"
 test "$(tail -n 1 first)" = "No clubmates meet in the first round."
+
+"$PROGRAM" show draw.json | cmp - first
+"$PROGRAM" withdraw draw.json P1 > revised
+test "$(head -n 1 revised)" = "[1] P1 (Big) has withdrawn."
+grep -qF "[1] P2 (Big)" revised
+"$PROGRAM" show draw.json > shown
+test "$(head -n 1 shown)" = "Draw number 7: 39,999 players, 63 seeds, 25,537 byes"
