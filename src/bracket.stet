@@ -8,11 +8,15 @@ pub data Match { first: Player, second: Player? = none }
 pub fn Match.is_bye(self) -> Bool { @second is none }
 
 pub fn Match.has_club(self, club: Str) -> Bool {
+  claim result == (@first.club == club or @second?.club == club)
+
   @first.is_in(club) or (@second is some(second) and second.is_in(club))
 }
 
 // A clash is a match between clubmates.
 pub fn Match.is_clash(self) -> Bool {
+  claim result == (@first.club is not none and @first.club == @second?.club)
+
   @first.club is some(club) and @second is some(second) and second.is_in(club)
 }
 

@@ -1,5 +1,4 @@
-// The rules that a bracket has to keep, and the check that every draw goes through. The check
-// shares no logic with the code that places the players.
+// The rules that a bracket has to keep, and the check that every draw goes through.
 part fewest_clashes
 
 import ./bracket { Match }
