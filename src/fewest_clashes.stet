@@ -28,7 +28,7 @@ pub proof fn no_bracket_has_fewer_clashes(ours: [Match], rival: [Match]) {
   prove head_count(rival, player => is_outsider(player, club, rival))
     >= rival.count(pair => not pair.is_bye() and not pair.is_clash())
   three_kinds_of_match(ours)
-  three_kinds_of_match(rival)
+  three_kinds_of_match(rival)  // In both, whatever is left is a clash.
 }
 
 // Someone from outside the club who plays in the rival bracket.
@@ -61,6 +61,8 @@ proof fn seed_keeps_bye(ours: [Match], rival: [Match], bye: Match) {
   if not plays_in(rival, bye.first) { return }
   rank = bye.first.seed else return
   same_head_count(ours, rival, player => player.seed is some(seed) and seed <= rank)
+
+  // In our bracket, all of those players have byes.
   prove head_count(ours, player => player.seed is some(seed) and seed <= rank) <= bye_count(ours)
   prove head_count(rival, player => player.seed is some(seed) and seed <= rank) > bye_count(rival)
 }
@@ -70,7 +72,7 @@ proof fn same_head_count(ours: [Match], rival: [Match], counts: fn(Player) -> Bo
   claim head_count(ours, counts) == head_count(rival, counts)
 
   heads_are_players(ours, counts)
-  heads_are_players(rival, counts)
+  heads_are_players(rival, counts)  // Both sides now count the same players.
 }
 
 proof fn heads_are_players(matches: [Match], counts: fn(Player) -> Bool) {
