@@ -22,3 +22,21 @@
 6. After a withdrawal the lower seeds move up, and rules 2 to 5 still hold. If they hold with
    everyone else left in place, nobody moves.
 7. A saved draw is never lost, half written or replaced by a different draw.
+
+## Other rules that a user would notice
+- Names and clubs match whatever their case, spacing or invisible characters. Accents count.
+- A club is printed as its alphabetically first member spelled it.
+- Two entrants can't share a name, even in different clubs, since a withdrawal goes by name.
+- The list needs all three columns, in any order, and every row needs a cell for each. Other columns
+  and blank rows are ignored. Semicolons, tabs or bars may stand in for the commas.
+- Tied seeds, gaps in the seeds, control characters in names and fields of under two are refused.
+- Seeds 1 and 2 start at the top and the bottom. Seeds 3 and 4 draw lots for their places, as do 5
+  to 8 and so on, but only against those who also have, or also lack, a bye. A first draw's byes
+  are thus spread evenly.
+- If there are more seeds than first-round matches, the extra ones are drawn like unseeded players.
+- A place is a match. Which of its two lines a player is printed on may change.
+- An unseeded player loses a bye for the sake of clubmates only if no swap between matches will do.
+- `make --save` refuses a file that exists, unless it holds exactly the same draw.
+- Neither of the last two players can withdraw, and a withdrawal can't be undone. To go back, make
+  the draw again in a new file, and repeat the other withdrawals.
+- A saved draw that was edited is accepted if it keeps the rules. It isn't compared with its number.
