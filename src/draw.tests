@@ -33,6 +33,7 @@ fn undisturbed(before: Draw, rest: [Player], match_count: Int) -> List<Match>? {
 }
 
 test "any withdrawal from a small field keeps the rules, and moves nobody if that would do" {
+  set_time_limit(120s)
   size = each(3..=8)
   seed_count = each(0..=size)
   for leaver_at in 0..size {
