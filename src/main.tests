@@ -15,8 +15,8 @@ const six = """
   """
 
 // A change to these files means that draws which were already published can't be reproduced.
-const six_drawn: Str = embed "../test/six.out"
-const six_revised: Str = embed "../test/six-without-ann.out"
+const six_drawn: Str = embed "../test/published/six.out"
+const six_revised: Str = embed "../test/published/six-without-ann.out"
 
 fn with_tool(scene: fn()) {
   scenarios.run(main, autostart: false, files: [("six.csv", six)], scene)

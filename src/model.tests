@@ -1,5 +1,6 @@
 // Sample fields, and the spec's rules in a slow and obvious form that shares no logic with the
 // program.
+import random { Rng }
 import ./bracket { Match }
 import ./players { Player }
 
@@ -14,6 +15,13 @@ pub fn field(clubs: Str, seed_count: Int) -> List<Player> {
   }
 
   entrants
+}
+
+// Each player's club is one of the letters of `clubs`, so a letter that's repeated is a larger
+// club.
+pub fn field_by_lot(size: Int, clubs: Str, seed_count: Int, edit rng: Rng) -> List<Player> {
+  letters = List.filled_by(size, _ => clubs[rng.below(clubs.size)..].first_bytes(1))
+  field(letters.join(""), seed_count)
 }
 
 // Returns the index of each player's match, by name.

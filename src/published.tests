@@ -1,0 +1,70 @@
+// A draw that was published has to come out the same from every later version. All the results here
+// came from the first version, so if one of these tests fails, mend the code and not the result.
+import codec
+import random
+import sha256
+import server/scenarios { CommandResult, read_file, run_command, write_file }
+import ./draw
+import ./main
+import ./model
+import ./report
+
+// This field has 11 seeds and 5 byes, and half of it is from one club.
+const open_list: Str = embed "../test/published/open.csv"
+const open_drawn: Str = embed "../test/published/open.out"
+const open_changes: Str = embed "../test/published/open-changes.out"
+const open_revised: Str = embed "../test/published/open-revised.out"
+const open_saved: Str = embed "../test/published/open-revised.json"
+
+const leavers = [
+  "Uma Nair", "Ada Novak", "Jun Mori", "Sol Vega", "Émile Roux", "Hana Cho", "李娜", "Lena Weiß",
+  "Pia Moss", "Omar Said", "Quin Ash", "Ben Hale", "de Vries",
+]
+
+test "a field of 27 and its 13 withdrawals come out as they were published" with scenarios {
+  scenarios.run(main.main, autostart: false, files: [("open.csv", open_list)], () => {
+    expect run_command("make open.csv -n 2027 --save d.json")
+      == CommandResult { stdout: open_drawn }
+    var changes = ""
+    for name in leavers {
+      (announcement, _) = run_command("withdraw d.json '{name}'").stdout.cut_text("Draw number")
+      changes.add(announcement)
+    }
+
+    expect changes == open_changes
+    expect run_command("show d.json") == CommandResult { stdout: open_revised }
+    expect read_file("d.json") == open_saved
+  })
+}
+
+// Returns a digest of all that's printed for 12 fields of this size, as each is drawn and then
+// loses up to 8 players.
+fn digest_of_draws(size: Int) -> Text {
+  var hash = sha256.Sha256.new(), rng = random.new(size)
+  for seed_count in [0, size / 4, size / 2 + 1, size] {
+    for clubs in ["abcd-", "aab-", "aaaaab"] {
+      field = model.field_by_lot(size, clubs, seed_count, edit rng)
+      var drawn = draw.make(field, Int.wrap(rng.next()))
+      hash.add(report.of_draw(drawn))
+      for entrant in rng.sample(field, min(8, size - 2)) {
+        leaver = drawn.player_named(entrant.name)
+        revised = drawn.without(leaver)
+        hash.add(report.of_withdrawal(leaver, drawn, revised))
+        drawn = revised
+      }
+    }
+  }
+
+  codec.hex(hash.digest()[..8])
+}
+
+test digest_of_draws {
+  5   => "411b83a6da9851f1"
+  8   => "fe9c79e2cf9ce0bd"
+  11  => "c58ff63a14160399"
+  16  => "686a2dd64ec5d5e2"
+  21  => "40ba359c05238c81"
+  35  => "3bdd44518a6d4914"
+  60  => "64c6c1a5d9f60f76"
+  131 => "97e00ef1260c6a95"
+}
