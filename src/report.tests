@@ -1,0 +1,211 @@
+// An organizer sees only the printout, so these tests read it back as a person would, and compare
+// it with the draw.
+import random
+import ./model
+
+// Returns the printed bracket's rows, below its heading.
+fn tree_rows(printout: Str) -> List<Text> {
+  paragraphs = printout.split_text("\n\n").list()
+  paragraphs[paragraphs.size - 2].lines()[1..].map(row => "{row}")
+}
+
+// Reads a row such as "   [3] Cy (North) ────┐", and returns none for a bye.
+fn player_on(row: Str) -> Player? {
+  var text = row.cut_text(" ─").0.trim()
+  if text == "(bye)" { return none }
+  var seed: players.Seed? = none, club: players.Name? = none
+  if text.strip_prefix("[") is some(seeded) and seeded.cut(']') is (digits, some(rest)) {
+    seed = digits.to_int() else panic("a seed is a number")
+    text = rest.trim()
+  }
+
+  (name, in_brackets) = text.cut_text(" (")
+  if in_brackets is some(words) { club = "{words.trim_suffix(")")}" }
+  Player { name: "{name}", club, seed }
+}
+
+// Returns who is printed above and below each "Match N", which have to count up from 1.
+fn printed_matches(printout: Str) -> List<List<Player>> {
+  rows = tree_rows(printout)
+  var found = List<List<Player>>()
+  for at, row in rows {
+    if not row.starts_with("Match") { continue }
+    expect row.starts_with("Match {found.size + 1} ")
+    found.push([rows[at - 1], rows[at + 1]].filter_map(line => player_on(line)))
+  }
+
+  found
+}
+
+// Returns a row's characters, one for each column of a terminal.
+fn columns(row: Str) -> List<Char> {
+  row.char_list().flat_map(c => List.filled(unicode.display_width("{c}"), c))
+}
+
+// Follows the line from a row's player to the right, and returns the row of each match on the way.
+fn route_from(grid: [List<Char>], start: Int) -> List<Int> {
+  var route = List<Int>(), row = start
+  var column = grid[row].find('─') else panic("a line leaves each player")
+  loop {
+    while grid[row][column] == '─' { column += 1 }
+    if grid[row][column] == ' ' { break }
+    expect grid[row][column] is '┐' | '┘'
+    step = if grid[row][column] == '┐' { 1 } else { -1 }
+    row += step
+    while grid[row][column] == '│' { row += step }
+    expect grid[row][column] == '├'
+    route.push(row)
+    column += 1
+  }
+
+  expect grid[row][column..] == " Winner".char_list()
+  route
+}
+
+fn expect_bracket(printout: Str, drawn: Draw) {
+  printed = printed_matches(printout)
+  expect printed.size == drawn.matches.size
+  for at, pair in drawn.matches {
+    expect printed[at].size == (if pair.second is none { 1 } else { 2 })
+    expect printed[at].has(pair.first)
+    if pair.second is some(second) { expect printed[at].has(second) }
+  }
+}
+
+// The rules take neighbors to meet in each round, so the lines on the page have to say the same.
+fn expect_lines_join_neighbors(printout: Str, line_count: Int) {
+  grid = tree_rows(printout).map(row => columns(row))
+  expect grid.size == 2 * line_count - 1
+  routes = List.filled_by(line_count, line => route_from(grid, 2 * line))
+  for line, route in routes {
+    expect 1 << route.size == line_count
+    for round, row in route {
+      if line > 0 {
+        expect (row == routes[line - 1][round]) == (line % (2 << round) != 0)
+      }
+    }
+  }
+}
+
+// Each round's name ends above the corners where its matches begin.
+fn expect_round_names(printout: Str, line_count: Int) {
+  heading = printout.split_text("\n\n").list()[1].lines()[0]
+  names = ["R256", "R128", "R64", "R32", "R16", "QF", "SF", "Final"]
+  expect heading.words().list() == names.last_items(line_count.trailing_zeros())
+  grid = tree_rows(printout).map(row => columns(row))
+  for name in heading.words() {
+    column = heading.cut_text(name).0.size + name.size - 1
+    players_left = 2 << (names.reversed().find(name) else panic("it's one of the names"))
+    expect grid.count(row => row.get(column) is some('┐' | '┘')) == players_left
+  }
+}
+
+fn expect_clashes(printout: Str) {
+  var expected = List<Text>()
+  for at, pair in printed_matches(printout) {
+    if pair is [a, b] and a.club is some(club) and a.club == b.club {
+      (first, second) = if at % 2 == 0 { (a, b) } else { (b, a) }
+      expected.push("  Match {at + 1}: {first.name} v {second.name} ({club})\n")
+    }
+  }
+
+  expect printout.ends_with(
+    if expected.is_empty() {
+      "\n\nNo clubmates meet in the first round.\n"
+    } else {
+      "\n\nUnavoidable club clashes in the first round:\n{expected.join("")}"
+    }
+  )
+}
+
+fn expect_summary(printout: Str, number: Int) {
+  printed = printed_matches(printout)
+  everyone = printed.flat_map(pair => pair)
+  counts = printout.cut_text("Draw number {number}: ").1?.lines().first() else panic("no summary")
+  expect counts.words().filter_map(word => word.to_int()) == [
+    everyone.size,
+    everyone.count(player => player.seed is not none),
+    printed.count(pair => pair.size == 1),
+  ]
+}
+
+// Returns what the Was/Now table should say of each player, from the printed bracket.
+fn printed_fixtures(printout: Str) -> Map<Text, Text> {
+  var found = Map<Text, Text>()
+  for at, pair in printed_matches(printout) {
+    for player in pair {
+      opponent = pair.first_where(other => other != player)
+      found[player.name] = "match {at + 1}{opponent.map(other => " v {other.name}") else ", bye"}"
+    }
+  }
+
+  found
+}
+
+// Everyone whose match or opponent differs between the two printed brackets is listed, and no
+// other.
+fn expect_changes(before: Str, after: Str) {
+  was = printed_fixtures(before)
+  expected = printed_fixtures(after)
+    .filter_map((name, now) => if was[name] == now { none } else { "{name}|{was[name]}|{now}" })
+  table = after.split_text("\n\n").list()[1].lines().map(row => {
+    row.split_text("  ").map(cell => cell.trim()).filter(cell => not cell.is_empty()).join("|")
+  })
+
+  if expected.is_empty() {
+    expect table == ["Nobody's match or opponent changes."]
+  } else {
+    expect table[0] == "Player|Was|Now" and table[1..].sorted() == expected.sorted()
+  }
+}
+
+// Names differ in length, and some have accents or characters that are two columns wide.
+fn with_varied_names(take field: List<Player>) -> List<Player> {
+  for at, edit player in field {
+    player.name = "{["Al", "Zoë Kim", "李娜", "Maximilian de la Cruz"][at % 4]} {at}"
+  }
+
+  field
+}
+
+type FieldSize = Int where 3 <= it <= 70
+
+test "a printout has everyone on their line, and lists every clash and change" (
+  size: FieldSize,
+  number: Int,
+) {
+  var rng = random.new(number)
+  clubs = rng.choice(["abc-", "aab-", "aaaab", "a"]) else panic("there's a choice")
+  field = with_varied_names(model.field_by_lot(size, clubs, rng.below(size + 1), edit rng))
+  var drawn = draw.make(field, number), printout = of_draw(drawn), gone = List<Text>()
+  for entrant in rng.sample(field, min(6, size - 2)) {
+    leaver = drawn.player_named(entrant.name)
+    revised = drawn.without(leaver)
+    announced = of_withdrawal(leaver, drawn, revised)
+    gone.push(leaver.name)
+    has_lower_seeds = leaver.seed is some(seed)
+      and printed_matches(printout).any(pair => pair.any(player => player.seed == seed + 1))
+    expect player_on(announced.cut_text(" has withdrawn.\n").0) == leaver
+    expect announced.contains("\nThe seeds below move up one.\n") == has_lower_seeds
+    expect announced.contains("half the size") == (revised.matches.size < drawn.matches.size)
+    expect announced.contains("\nWithdrawn: {gone.join("; ")}\n")
+    expect_changes(printout, announced)
+    expect_bracket(announced, revised)
+    expect_summary(announced, number)
+    expect_clashes(announced)
+    drawn = revised
+    printout = announced
+  }
+}
+
+test "the printed lines lead each player through the rounds, in any size of bracket" {
+  size = each(2, 3, 7, 13, 32, 33, 100, 250)
+  var rng = random.new(size)
+  drawn = draw.make(with_varied_names(model.field_by_lot(size, "aaab-", size / 3, edit rng)), size)
+  printout = of_draw(drawn)
+  expect_bracket(printout, drawn)
+  expect_lines_join_neighbors(printout, 2 * drawn.matches.size)
+  expect_round_names(printout, 2 * drawn.matches.size)
+  expect_summary(printout, size)
+  expect_clashes(printout)
+}
