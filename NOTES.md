@@ -27,8 +27,9 @@
 - Names and clubs match whatever their case, spacing or invisible characters. Accents count.
 - A club is printed as its alphabetically first member spelled it.
 - Two entrants can't share a name, even in different clubs, since a withdrawal goes by name.
-- The list needs all three columns, in any order, and every row needs a cell for each. Other columns
-  and blank rows are ignored. Semicolons, tabs or bars may stand in for the commas.
+- The list needs each of the three columns once, in any order, and every row needs a cell for each
+  heading. Other columns are ignored, and so are rows that look blank, even above the headings.
+  Semicolons, tabs or bars may stand in for the commas.
 - Tied seeds, gaps in the seeds, control characters in names and fields of under two are refused.
 - Seeds 1 and 2 start at the top and the bottom. Seeds 3 and 4 draw lots for their places, as do 5
   to 8 and so on, but only against those who also have, or also lack, a bye. A first draw's byes

@@ -31,16 +31,12 @@ pub fn ListError.message(self) -> Text {
 // Returns the entrants in order of name, so that the order of the rows can't affect a draw.
 pub fn read(file: [u8]) -> List<Player> {
   text = file.utf8() else fail ListError.not_utf8
-  var rows = csv.named_reader(text, csv.guess_separator(text))
-  rows.rename_columns(heading => players.key(heading))
-  for column in ["name", "club", "seed"] {
-    if not rows.names.any(heading => heading == column) { fail ListError.missing_column(column) }
-  }
+  var rows = csv.reader(text, separator_of(text))
+  columns = read_header(edit rows)
 
   var entrants = List<Player>(), name_lines = Map<Text, Int>(), seed_lines = Map<Int, Int>()
-  while rows.next() {
-    if rows.row.all(cell => players.key(cell).is_empty()) { continue }
-    player = read_player(rows)
+  while next_filled_row(edit rows) {
+    player = read_player(rows.row, columns, rows.line)
     name_key = players.key(player.name)
     if name_lines.get(name_key) is some(first) { fail ListError.repeated_name(rows.line, first) }
     name_lines[name_key] = rows.line
@@ -62,25 +58,68 @@ pub fn read(file: [u8]) -> List<Player> {
   with_one_spelling_per_club(by_name.map(entry => entry.1))
 }
 
-fn read_player(row: csv.Reader) -> Player {
-  name = cell(row, "name") else fail ListError.bad_name(row.line)
-  var player = Player { name: Name.of(name) else fail ListError.bad_name(row.line) }
-  if cell(row, "club") is some(club) {
-    player.club = Name.of(club) else fail ListError.bad_club(row.line)
+// Where the three columns are, and how many there are in all.
+data Columns { name: Int, club: Int, seed: Int, count: Int }
+
+// Blank rows can mislead a guess, so that only serves to say what's wrong with a bad header.
+fn separator_of(text: Str) -> csv.Separator {
+  candidates: [csv.Separator; 4] = [',', ';', '\t', '|']
+  for separator in candidates {
+    var rows = csv.reader(text, separator)
+    _ = read_header(edit rows) catch _ { continue }
+    return separator
   }
 
-  if cell(row, "seed") is some(digits) {
-    number = digits.to_int() else fail ListError.bad_seed(row.line)
-    player.seed = Seed.of(number) else fail ListError.bad_seed(row.line)
+  csv.guess_separator(text)
+}
+
+fn read_header(edit rows: csv.Reader) -> Columns {
+  if not next_filled_row(edit rows) { fail ListError.missing_column("name") }
+  headings = rows.row.map(heading => players.key(heading))
+  Columns {
+    name: find_column(headings, "name", rows.line),
+    club: find_column(headings, "club", rows.line),
+    seed: find_column(headings, "seed", rows.line),
+    count: headings.size,
+  }
+}
+
+fn find_column(headings: [Text], column: Str, line: Size) -> Int {
+  if headings.count(heading => heading == column) > 1 {
+    fail csv.ParseError { line, kind: :duplicate_column }
+  }
+
+  headings.find_where(heading => heading == column) else fail ListError.missing_column(column)
+}
+
+// Skips the rows that look blank, however many cells they have. Returns false at the end.
+fn next_filled_row(edit rows: csv.Reader) -> Bool {
+  while rows.next() {
+    if not rows.row.all(cell => players.key(cell).is_empty()) { return true }
+  }
+
+  false
+}
+
+fn read_player(row: [Text], columns: Columns, line: Size) -> Player {
+  if row.size != columns.count { fail csv.ParseError { line, kind: :wrong_cell_count } }
+  name = filled(row[columns.name]) else fail ListError.bad_name(line)
+  var player = Player { name: Name.of(name) else fail ListError.bad_name(line) }
+  if filled(row[columns.club]) is some(club) {
+    player.club = Name.of(club) else fail ListError.bad_club(line)
+  }
+
+  if filled(row[columns.seed]) is some(digits) {
+    number = digits.to_int() else fail ListError.bad_seed(line)
+    player.seed = Seed.of(number) else fail ListError.bad_seed(line)
   }
 
   player
 }
 
 // Returns none if the cell looks blank.
-fn cell(row: csv.Reader, column: Str) -> Text? {
-  typed = row.get(column) else panic("the header was checked for this column")
-  if players.key(typed).is_empty() { none } else { players.tidy(typed) }
+fn filled(cell: Str) -> Text? {
+  if players.key(cell).is_empty() { none } else { players.tidy(cell) }
 }
 
 // Each club gets the spelling that its first member used.

@@ -9,9 +9,32 @@ test "entrants come back tidy and in order of name, with one spelling for each c
 }
 
 test "a spreadsheet's export is read, whatever its separator and other columns" {
-  separator = each(",", ";", "\t")
+  separator = each(",", ";", "\t", "|")
   file = "\u{feff}Seed,Phone,Name, Club\r\n,555,Al,\r\n1,,Bo,East\r\n".replace(",", separator)
   expect read(file) == [Player { name: "Al" }, Player { name: "Bo", club: "East", seed: 1 }]
+}
+
+test "a blank row is ignored wherever it is, however many cells it has" {
+  separator = each(",", ";", "\t", "|")
+  blank = each("", "  ", "\t", "\u{a0}\u{200b}", "~", " ~ ~ ", "~~~~~", `""`)
+  ending = each("\n", "\r\n")
+  var rows: List<Str> = ["name~club~seed", "Al~~", "Bo~East~1"]
+  rows.insert(each(0..=3), blank)
+  expect read(rows.join(ending).replace("~", separator))
+    == [Player { name: "Al" }, Player { name: "Bo", club: "East", seed: 1 }]
+}
+
+test "a blank row neither hides the separator nor shifts a mistake's line" {
+  expect read("name;club;seed\n \nAmes, Al;;\nBell, Bo;;\nCole, Cy;;\n").size == 3
+  expect read(" \nname,club,seed\nAl,,\n \nAL,,\n") fails ListError.repeated_name(5, 3)
+}
+
+test "other columns may share a heading, but the three that are read may not" {
+  expect read("name,club,seed,phone,phone\nAl,,,1,2\nBo,,,,\n").size == 2
+  expect read("name,club,seed,Club\nAl,,,\nBo,,,\n") fails csv.ParseError {
+    line: 1,
+    kind: :duplicate_column,
+  }
 }
 
 test "a list with a mistake is refused" {
