@@ -2,6 +2,7 @@
 import random
 import ./bracket { Match }
 import ./clubs
+import ./names
 import ./placing
 import ./players { Name, Player }
 import ./revising
@@ -13,6 +14,7 @@ pub type Draw {
   pub readonly matches: List<Match>,
 }
   claim rules.are_kept(@matches)
+  claim rules.names_are_clear(bracket.everyone_in(@matches), @withdrawn)
 
 // The entrants are as `entrants.read` returns them.
 pub fn make(entrants: [Player], number: Int) -> Draw uses nothing {
@@ -21,7 +23,7 @@ pub fn make(entrants: [Player], number: Int) -> Draw uses nothing {
   var lots = random.new(number)
   var matches = placing.place(entrants, edit lots)
   clubs.separate(edit matches, edit lots)
-  insist_on_rules(matches, entrants)
+  insist_on_rules(matches, entrants, [])
   Draw { number, matches }
 }
 
@@ -60,21 +62,34 @@ pub fn Draw.without(self, leaver: Player) -> Draw uses nothing {
   var lots = random.stream(@number, @withdrawn.size + 1)
   var matches = revising.without(leaver, @matches, edit lots)
   clubs.separate(edit matches, edit lots)
-  insist_on_rules(matches, remaining)
-  Draw { number: @number, withdrawn: @withdrawn + [leaver.name], matches }
+  withdrawn = @withdrawn + [leaver.name]
+  insist_on_rules(matches, remaining, withdrawn)
+  Draw { number: @number, withdrawn, matches }
 }
 
 // Takes back a draw that was saved, which someone may have edited since.
 pub fn restore(number: Int, take withdrawn: List<Name>, take matches: List<Match>) -> Draw {
-  if rules.flaw(matches) is some(flaw) { fail flaw }
+  if not names.check_spellings(bracket.players_in(matches)) { unify_spellings(edit matches) }
+  if rules.flaw(matches, withdrawn) is some(flaw) { fail flaw }
   Draw { number, withdrawn, matches }
 }
 
-// Stops the program, so that a bug can't print or save an unfair draw.
-fn insist_on_rules(matches: [Match], entrants: [Player]) {
-  claim rules.are_kept(matches) and is_permutation(bracket.everyone_in(matches), entrants)
+// Spells each club as it would be if these players had been read from a list.
+fn unify_spellings(edit matches: List<Match>) {
+  field = names.standardized(bracket.players_in(matches))
+  club_of = Map.of(field, player => (player.name, player.club))
+  for edit pair in matches {
+    pair.first.club = club_of[pair.first.name]
+    if edit pair.second is some(second) { second.club = club_of[second.name] }
+  }
+}
 
-  if rules.flaw(matches) is some(flaw) { panic("the new draw is wrong: {flaw.message}") }
+// Stops the program, so that a bug can't print or save an unfair draw.
+fn insist_on_rules(matches: [Match], entrants: [Player], withdrawn: [Name]) {
+  claim rules.are_kept(matches) and is_permutation(bracket.everyone_in(matches), entrants)
+  claim rules.names_are_clear(bracket.everyone_in(matches), withdrawn)
+
+  if rules.flaw(matches, withdrawn) is some(flaw) { panic("the new draw is wrong: {flaw.message}") }
   placed = bracket.players_in(matches).sorted_by(player => player.name[..])
   if placed != entrants.sorted_by(player => player.name[..]) {
     panic("the new draw has the wrong players")

@@ -1,5 +1,6 @@
 // Reads the organizer's list of entrants, which is CSV with the columns name, club and seed.
 import csv
+import ./names
 import ./players { Name, Player, Seed }
 
 pub type ListError =
@@ -53,9 +54,7 @@ pub fn read(file: [u8]) -> List<Player> {
   }
 
   if entrants.size < 2 { fail ListError.too_few }
-  var by_name = entrants.map(player => (players.key(player.name), player))
-  by_name.sort_by(entry => entry.0[..])
-  with_one_spelling_per_club(by_name.map(entry => entry.1))
+  names.standardized(entrants)
 }
 
 // Where the three columns are, and how many there are in all.
@@ -120,16 +119,4 @@ fn read_player(row: [Text], columns: Columns, line: Size) -> Player {
 // Returns none if the cell looks blank.
 fn filled(cell: Str) -> Text? {
   if players.key(cell).is_empty() { none } else { players.tidy(cell) }
-}
-
-// Each club gets the spelling that its first member used.
-fn with_one_spelling_per_club(take entrants: List<Player>) -> List<Player> {
-  var spellings = Map<Text, Name>()
-  for edit player in entrants {
-    if player.club is some(club) {
-      player.club = spellings.get_or_insert(players.key(club), club)
-    }
-  }
-
-  entrants
 }

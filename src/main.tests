@@ -96,6 +96,42 @@ test "a saved draw that was edited to break a rule is refused" with scenarios {
   })
 }
 
+// Returns a saved draw with these players in its matches, two by two.
+fn edited_draw(entries: [(Str, Str)], withdrawn: Str = "") -> Text {
+  lines = entries.map(((name, club)) => "\{\"name\": \"{name}\", \"club\": \"{club}\"}")
+  matches = lines.chunks(2).map(pair => "\{\"first\": {pair[0]}, \"second\": {pair[1]}}")
+  "\{\"number\": 1, \"withdrawn\": [{withdrawn}], \"matches\": [{matches.join(", ")}]}"
+}
+
+test "clubmates in an edited draw are clubmates however their club is spelled" with scenarios {
+  spelling = each("north", " North", "NO\u{ad}RTH")
+  with_tool(() => {
+    write_file("d.json", edited_draw([("Bo", spelling), ("Al", "North")]))
+    expect run_command("show d.json").stdout
+      .ends_with("\nUnavoidable club clashes in the first round:\n  Match 1: Bo v Al (North)\n")
+
+    write_file("d.json", edited_draw([("Al", "North"), ("Bo", spelling), ("Cy", "X"), ("Di", "Y")]))
+    expect run_command("show d.json")
+      == failure(1, "d.json isn't a valid draw: clubmates meet who could be kept apart")
+
+    // This one keeps the rules, and a withdrawal has to keep Al and Bo apart.
+    write_file("d.json", edited_draw([("Al", "North"), ("Cy", "X"), ("Bo", spelling), ("Di", "X")]))
+    revised = run_command("withdraw d.json Di").stdout
+    expect revised.contains("Bo (North)")
+    expect revised.ends_with("\nNo clubmates meet in the first round.\n")
+  })
+}
+
+test "an edited draw can't have a player both in it and withdrawn" with scenarios {
+  withdrawn = each(`"Al"`, `"Eve", " AL"`, `"Eve", "eve"`)
+  command = each("show d.json", "withdraw d.json Al")
+  with_tool(() => {
+    entries = [("Al", "W"), ("Bo", "X"), ("Cy", "Y"), ("Di", "Z")]
+    write_file("d.json", edited_draw(entries, withdrawn))
+    expect run_command(command) == failure(1, "d.json isn't a valid draw: a name is in it twice")
+  })
+}
+
 test "a draw is saved whole or not at all" with scenarios {
   with_tool(() => check_all_or_nothing(make_six, reads: ["show d.json"]))
 }

@@ -7,7 +7,7 @@ pub type Name = Text where not it.is_empty() and it.chars.all(c => not c.is_unsa
 // 1 is the strongest.
 pub type Seed = Int where it >= 1
 
-// Clubmates have exactly the same `club`, since the list's spellings are unified as it's read.
+// Clubmates have exactly the same `club`, since spellings are unified as a file is read.
 pub data Player { name: Name, club: Name? = none, seed: Seed? = none }
 
 // A lower rank is stronger, and unseeded players share the last one.

@@ -2,7 +2,8 @@
 part fewest_clashes
 
 import ./bracket { Match }
-import ./players { Player }
+import ./names
+import ./players { Name, Player }
 
 // The bracket is a power of two, and no smaller one would do.
 pub spec fn is_right_size(matches: [Match]) -> Bool {
@@ -74,10 +75,18 @@ pub table Flaw    | message: Str {
   upside_down     | "a match lists its lower seed first"
   misnumbered     | "the seeds don't count up from 1"
   repeated_name   | "a name is in it twice"
+  two_spellings   | "a club is spelled in two ways"
 }
 
-pub fn flaw(matches: [Match]) -> Flaw? {
-  claim if result is none { are_kept(matches) }
+// The rules above compare names and clubs as plain text, which is right if this holds.
+pub spec fn names_are_clear(field: [Player], withdrawn: [Name]) -> Bool {
+  names.are_distinct(field, withdrawn) and names.clubs_have_one_spelling(field)
+}
+
+pub fn flaw(matches: [Match], withdrawn: [Name] = []) -> Flaw? {
+  claim if result is none {
+    are_kept(matches) and names_are_clear(bracket.everyone_in(matches), withdrawn)
+  }
 
   if not matches.size.is_power_of_two() or matches.all(pair => pair.is_bye()) { return :wrong_size }
   if not check_byes(matches) { return :misplaced_bye }
@@ -92,10 +101,8 @@ pub fn flaw(matches: [Match]) -> Flaw? {
     if seed != at + 1 { return :misnumbered }
   }
 
-  if Set.of(everyone.map(player => players.key(player.name))).size < everyone.size {
-    return :repeated_name
-  }
-
+  if not names.check_distinct(everyone, withdrawn) { return :repeated_name }
+  if not names.check_spellings(everyone) { return :two_spellings }
   none
 }
 

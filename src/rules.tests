@@ -21,6 +21,9 @@ test "each kind of flaw is found" {
   expect flaw(laid_out("--", 1, [(2, 1)])) == :upside_down
   expect flaw(laid_out("---", 3, [(1, 3)])) == :misnumbered
   expect flaw(laid_out("--", 0, [(1, 1)])) == :repeated_name
+  expect flaw(laid_out("--", 0, [(1, 2)]), ["p002"]) == :repeated_name
+  expect flaw(laid_out("--", 0, [(1, 2)]), ["Al", "AL"]) == :repeated_name
+  expect flaw(laid_out("aA", 0, [(1, 2)])) == :two_spellings
 }
 
 test "the check agrees with the model on brackets that were thrown together" {

@@ -1,0 +1,83 @@
+// Names and clubs match if their keys do. The rules here let the rest of the program, and its
+// claims, compare them as plain text.
+import ./players { Name, Player }
+
+// No name could be mistaken for another, whether its player is in the field or has withdrawn.
+pub spec fn are_distinct(field: [Player], withdrawn: [Name]) -> Bool {
+  field.all_distinct(player => players.key(player.name))
+    and withdrawn.all_distinct(name => players.key(name))
+    and every player in field {
+      every name in withdrawn { players.key(player.name) != players.key(name) }
+    }
+}
+
+pub fn check_distinct(field: [Player], withdrawn: [Name]) -> Bool {
+  claim result == are_distinct(field, withdrawn)
+
+  keys = field.map(player => players.key(player.name)) + withdrawn.map(name => players.key(name))
+  prove every at, player in field { keys[at] == players.key(player.name) }
+  prove every at, name in withdrawn { keys[field.size + at] == players.key(name) }
+  prove if are_distinct(field, withdrawn) { keys.all_distinct(key => key) }
+  prove if keys.all_distinct(key => key) { are_distinct(field, withdrawn) }
+  has_no_repeats(keys)
+}
+
+fn has_no_repeats(keys: [Text]) -> Bool {
+  claim result == keys.all_distinct(key => key)
+
+  Set.of(keys).size == keys.size
+}
+
+// Clubmates have exactly the same text for their club.
+pub spec fn clubs_have_one_spelling(field: [Player]) -> Bool {
+  every a in field {
+    every b in field {
+      if a.club is some(one) and b.club is some(other) and players.key(one) == players.key(other) {
+        one == other
+      }
+    }
+  }
+}
+
+pub fn check_spellings(field: [Player]) -> Bool {
+  claim result == clubs_have_one_spelling(field)
+
+  spellings = Set.of(field.filter_map(player => player.club)).keys()
+  prove every player in field {
+    if player.club is some(club) { spellings.has(club) }
+  }
+
+  prove every club in spellings {
+    any player in field { player.club == club }
+  }
+
+  prove spellings.all_distinct(club => club)
+  keys = spellings.map(club => players.key(club))
+  prove every at, club in spellings { keys[at] == players.key(club) }
+  has_no_repeats(keys)
+}
+
+// Returns the players in order of name, with each club spelled as its first member spelled it.
+pub fn standardized(field: [Player]) -> List<Player> {
+  var by_name = field.map(player => (players.key(player.name), player))
+  by_name.sort_by(entry => entry.0[..])
+  with_one_spelling_per_club(by_name.map(entry => entry.1))
+}
+
+fn with_one_spelling_per_club(take field: List<Player>) -> List<Player> {
+  claim clubs_have_one_spelling(result)
+
+  var spellings = Map<Text, Name>()
+  for at, edit player in field {
+    invariant every key, club in spellings { players.key(club) == key }
+    invariant every done in field[..at] {
+      if done.club is some(club) { spellings.get(players.key(club)) == club }
+    }
+
+    if player.club is some(club) {
+      player.club = spellings.get_or_insert(players.key(club), club)
+    }
+  }
+
+  field
+}
