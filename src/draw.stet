@@ -13,8 +13,7 @@ pub type Draw {
   pub readonly withdrawn: List<Name> = [],  // in the order that they left
   pub readonly matches: List<Match>,
 }
-  claim rules.are_kept(@matches)
-  claim rules.names_are_clear(bracket.everyone_in(@matches), @withdrawn)
+  claim rules.is_valid(@matches, @withdrawn)
 
 // The entrants are as `entrants.read` returns them.
 pub fn make(entrants: [Player], number: Int) -> Draw uses nothing {
@@ -86,8 +85,8 @@ fn unify_spellings(edit matches: List<Match>) {
 
 // Stops the program, so that a bug can't print or save an unfair draw.
 fn insist_on_rules(matches: [Match], entrants: [Player], withdrawn: [Name]) {
-  claim rules.are_kept(matches) and is_permutation(bracket.everyone_in(matches), entrants)
-  claim rules.names_are_clear(bracket.everyone_in(matches), withdrawn)
+  claim rules.is_valid(matches, withdrawn)
+    and is_permutation(bracket.everyone_in(matches), entrants)
 
   if rules.flaw(matches, withdrawn) is some(flaw) { panic("the new draw is wrong: {flaw.message}") }
   placed = bracket.players_in(matches).sorted_by(player => player.name[..])

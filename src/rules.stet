@@ -4,6 +4,7 @@ part fewest_clashes
 import ./bracket { Match }
 import ./names
 import ./players { Name, Player }
+import ./seeding
 
 // The bracket is a power of two, and no smaller one would do.
 pub spec fn is_right_size(matches: [Match]) -> Bool {
@@ -83,10 +84,22 @@ pub spec fn names_are_clear(field: [Player], withdrawn: [Name]) -> Bool {
   names.are_distinct(field, withdrawn) and names.clubs_have_one_spelling(field)
 }
 
-pub fn flaw(matches: [Match], withdrawn: [Name] = []) -> Flaw? {
-  claim if result is none {
-    are_kept(matches) and names_are_clear(bracket.everyone_in(matches), withdrawn)
+pub spec fn higher_seeds_come_first(matches: [Match]) -> Bool {
+  every pair in matches {
+    if pair.second is some(second) { pair.first.rank() <= second.rank() }
   }
+}
+
+// This is all that's asked of a draw.
+pub spec fn is_valid(matches: [Match], withdrawn: [Name]) -> Bool {
+  are_kept(matches)
+    and higher_seeds_come_first(matches)
+    and seeding.counts_up(bracket.everyone_in(matches))
+    and names_are_clear(bracket.everyone_in(matches), withdrawn)
+}
+
+pub fn flaw(matches: [Match], withdrawn: [Name] = []) -> Flaw? {
+  claim (result is none) == is_valid(matches, withdrawn)
 
   if not matches.size.is_power_of_two() or matches.all(pair => pair.is_bye()) { return :wrong_size }
   if not check_byes(matches) { return :misplaced_bye }
@@ -97,10 +110,7 @@ pub fn flaw(matches: [Match], withdrawn: [Name] = []) -> Flaw? {
   }
 
   everyone = bracket.players_in(matches)
-  for at, seed in everyone.filter_map(player => player.seed).sorted() {
-    if seed != at + 1 { return :misnumbered }
-  }
-
+  if not seeding.check(everyone) { return :misnumbered }
   if not names.check_distinct(everyone, withdrawn) { return :repeated_name }
   if not names.check_spellings(everyone) { return :two_spellings }
   none
@@ -121,7 +131,7 @@ fn check_byes(matches: [Match]) -> Bool {
 
 fn check_spread(matches: [Match]) -> Bool {
   require matches.size.is_power_of_two()
-  claim if result { seeds_are_spread(matches) }
+  claim result == seeds_are_spread(matches)
 
   ranks = List.filled_by(2 * matches.size, line => {
     pair = matches[line / 2]
@@ -131,17 +141,19 @@ fn check_spread(matches: [Match]) -> Bool {
   favorites_last(ranks)
 }
 
+spec fn ranks_are_spread(ranks: [Int]) -> Bool {
+  every a in 0..ranks.size {
+    every b in 0..a {
+      left_when_meeting(a, b, ranks.size) < 2 * max(ranks[a], ranks[b])
+    }
+  }
+}
+
 // Plays the tournament with the higher seed always winning. Nobody may go out in a round that as
 // many players get through as their rank.
 fn favorites_last(ranks: [Int]) -> Bool {
   require ranks.size.is_power_of_two()
-  claim if result {
-    every a in 0..ranks.size {
-      every b in 0..a {
-        left_when_meeting(a, b, ranks.size) < 2 * max(ranks[a], ranks[b])
-      }
-    }
-  }
+  claim result == ranks_are_spread(ranks)
 
   half = ranks.size / 2
   if half == 0 { return true }
@@ -149,7 +161,27 @@ fn favorites_last(ranks: [Int]) -> Bool {
     if max(ranks[2 * at], ranks[2 * at + 1]) <= half { return false }
   }
 
-  favorites_last(List.filled_by(half, at => min(ranks[2 * at], ranks[2 * at + 1])))
+  winners = List.filled_by(half, at => min(ranks[2 * at], ranks[2 * at + 1]))
+  proof winners_stand_for_their_matches(ranks, winners)
+  favorites_last(winners)
+}
+
+proof fn winners_stand_for_their_matches(ranks: [Int], winners: [Int]) {
+  require ranks.size == 2 * winners.size
+  require every at, winner in winners { winner == min(ranks[2 * at], ranks[2 * at + 1]) }
+  require every at in 0..winners.size { max(ranks[2 * at], ranks[2 * at + 1]) > winners.size }
+  claim ranks_are_spread(ranks) == ranks_are_spread(winners)
+
+  if ranks_are_spread(winners) {
+    prove every a in 0..ranks.size {
+      every b in 0..a {
+        left_when_meeting(a, b, ranks.size) < 2 * max(ranks[a], ranks[b])
+      }
+    } by {
+      prove winners[a / 2] <= ranks[a] and winners[b / 2] <= ranks[b]
+      cases a / 2 == b / 2
+    }
+  }
 }
 
 fn check_clashes(matches: [Match]) -> Bool {

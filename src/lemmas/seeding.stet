@@ -1,0 +1,123 @@
+// What follows from the seeds counting up from 1.
+part of seeding
+
+pub spec fn is_in_top(player: Player, top: Int) -> Bool {
+  player.seed is some(seed) and seed <= top
+}
+
+pub spec fn top_count(field: [Player], top: Int) -> Int {
+  field.count(player => is_in_top(player, top))
+}
+
+pub proof fn top_grows_by_holders(field: [Player], top: Int) {
+  claim top_count(field, top) == top_count(field, top - 1) + holder_count(field, top)
+}
+
+pub proof fn top_is_full(field: [Player], top: Int) {
+  require counts_up(field), top >= 0
+  claim top_count(field, top) == min(top, seed_count(field))
+  decreases top
+
+  prove top_count(field, top) <= seed_count(field)
+
+  if top == 0 { return }
+  top_is_full(field, top - 1)
+  top_grows_by_holders(field, top)
+  if top <= seed_count(field) { prove holder_count(field, top) == 1 }
+}
+
+pub proof fn no_seed_is_past_the_count(field: [Player]) {
+  require counts_up(field)
+  claim every player in field {
+    if player.seed is some(seed) { seed <= seed_count(field) }
+  }
+
+  top = seed_count(field)
+  top_is_full(field, top)
+  others_are_below_the_top(field, top)
+}
+
+proof fn others_are_below_the_top(field: [Player], top: Int) {
+  claim seed_count(field)
+    == top_count(field, top) + field.count(player => player.seed is some(seed) and seed > top)
+}
+
+pub proof fn order_is_ignored(a: [Player], b: [Player]) {
+  require is_permutation(a, b)
+  claim seed_count(a) == seed_count(b) and counts_up(a) == counts_up(b)
+}
+
+proof fn sorted_seeds_tell(field: [Player], seeds: [Seed]) {
+  require is_permutation(seeds, field.filter_map(player => player.seed))
+  require every i in 0..seeds.size {
+    every j in 0..i { seeds[j] <= seeds[i] }
+  }
+
+  claim counts_up(field) == every at, seed in seeds { seed == at + 1 }
+
+  seeds_stand_for_players(field, seeds, 0)
+  if counts_up(field) {
+    prove every at in 0..seeds.size { seeds[at] == at + 1 } by {
+      seeds_stand_for_players(field, seeds, at)
+      seeds_stand_for_players(field, seeds, at + 1)
+      top_is_full(field, at)
+      top_is_full(field, at + 1)
+      count_finds_position(seeds, seed => seed <= at, at)
+      count_finds_position(seeds, seed => seed <= at + 1, at)
+    }
+  } else if every at, seed in seeds { seed == at + 1 } {
+    prove every top in 1..=seeds.size { holder_count(field, top) == 1 } by {
+      seeds_stand_for_players(field, seeds, top)
+      seeds_stand_for_players(field, seeds, top - 1)
+      top_grows_by_holders(field, top)
+      count_of_prefix(seeds, seed => seed <= top, top)
+      count_of_prefix(seeds, seed => seed <= top - 1, top - 1)
+    }
+  }
+}
+
+proof fn seeds_stand_for_players(field: [Player], seeds: [Seed], top: Int) {
+  require is_permutation(seeds, field.filter_map(player => player.seed))
+  claim seeds.size == seed_count(field)
+  claim seeds.count(seed => seed <= top) == top_count(field, top)
+
+  unsorted_seeds_stand_for_players(field, top)
+  permutation_size(seeds, field.filter_map(player => player.seed))
+}
+
+proof fn unsorted_seeds_stand_for_players(field: [Player], top: Int) {
+  claim field.filter_map(player => player.seed).size == seed_count(field)
+  claim field.filter_map(player => player.seed).count(seed => seed <= top) == top_count(field, top)
+
+  if field.size > 0 {
+    unsorted_seeds_stand_for_players(field[..field.size - 1], top)
+  }
+}
+
+// If the items that pass a test all come first, their count says which they are.
+pub proof fn count_finds_position<T: Exact>(items: [T], passes: fn(T) -> Bool, at: Int) {
+  require 0 <= at < items.size
+  require every i in 0..items.size {
+    every j in 0..i {
+      if passes(items[i]) { passes(items[j]) }
+    }
+  }
+
+  claim passes(items[at]) == (at < items.count(passes))
+
+  prove items.count(passes) == items[..at].count(passes) + items[at..].count(passes)
+
+  if passes(items[at]) {
+    prove items[..at].count(passes) == at
+    prove items[at..].count(passes) > 0
+  } else {
+    prove items[at..].count(passes) == 0
+  }
+}
+
+proof fn count_of_prefix<T: Exact>(items: [T], passes: fn(T) -> Bool, size: Int) {
+  require 0 <= size <= items.size, every at, item in items { passes(item) == (at < size) }
+  claim items.count(passes) == size
+
+  prove items[..size].count(passes) == size and items[size..].count(passes) == 0
+}
