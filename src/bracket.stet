@@ -1,5 +1,7 @@
 // A bracket is its first-round matches from top to bottom. The winners of neighboring matches meet
 // in the next round, and a player's place is the index of their match.
+part lemmas/bracket
+
 import ./players { Player }
 
 // `first` has a bye if there's no `second`, and is never the lower seed of the two.

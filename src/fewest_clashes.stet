@@ -44,13 +44,6 @@ spec fn plays_in(matches: [Match], player: Player) -> Bool {
 
 spec fn bye_count(matches: [Match]) -> Int { matches.count(pair => pair.is_bye()) }
 
-spec fn head_count(matches: [Match], counts: fn(Player) -> Bool) -> Int {
-  matches.sum(pair => {
-    (if counts(pair.first) { 1 } else { 0 })
-      + (if pair.second is some(second) and counts(second) { 1 } else { 0 })
-  })
-}
-
 // Otherwise the rival would have more players at this seed's rank or above than there are byes.
 proof fn seed_keeps_bye(ours: [Match], rival: [Match], bye: Match) {
   require byes_are_in_order(ours), byes_are_in_order(rival), bye_count(ours) == bye_count(rival)
@@ -73,12 +66,6 @@ proof fn same_head_count(ours: [Match], rival: [Match], counts: fn(Player) -> Bo
 
   heads_are_players(ours, counts)
   heads_are_players(rival, counts)  // Both sides now count the same players.
-}
-
-proof fn heads_are_players(matches: [Match], counts: fn(Player) -> Bool) {
-  claim head_count(matches, counts) == bracket.everyone_in(matches).count(counts)
-
-  if matches.size > 0 { heads_are_players(matches[..matches.size - 1], counts) }
 }
 
 proof fn three_kinds_of_match(matches: [Match]) {

@@ -1,7 +1,7 @@
 // The rules that a bracket has to keep, and the check that every draw goes through.
-part fewest_clashes
+part fewest_clashes, lemmas/layout
 
-import ./bracket { Match }
+import ./bracket { Match, head_count, heads_are_players }
 import ./names
 import ./players { Name, Player }
 import ./seeding
@@ -43,7 +43,7 @@ spec fn rank_on(matches: [Match], line: Int) -> Int {
 
 // How many players are left in the round where the winners from lines a and b meet: 2 in the
 // final, 4 in the semifinals, and so on.
-spec fn left_when_meeting(a: Int, b: Int, line_count: Int) -> Int {
+pub spec fn left_when_meeting(a: Int, b: Int, line_count: Int) -> Int {
   if a / 2 == b / 2 or line_count <= 2 { return line_count }
   left_when_meeting(a / 2, b / 2, line_count / 2)
 }
@@ -55,7 +55,7 @@ pub spec fn clashes_are_forced(matches: [Match]) -> Bool {
   }
 }
 
-spec fn is_everywhere(matches: [Match], club: Str) -> Bool {
+pub spec fn is_everywhere(matches: [Match], club: Str) -> Bool {
   every pair in matches {
     pair.has_club(club) or (pair.is_bye() and pair.first.seed is not none)
   }

@@ -1,0 +1,41 @@
+// How a bracket's players can be counted match by match.
+part of bracket
+
+pub spec fn head_count(matches: [Match], counts: fn(Player) -> Bool) -> Int {
+  matches.sum(pair => {
+    (if counts(pair.first) { 1 } else { 0 })
+      + (if pair.second is some(second) and counts(second) { 1 } else { 0 })
+  })
+}
+
+pub proof fn heads_are_players(matches: [Match], counts: fn(Player) -> Bool) {
+  claim head_count(matches, counts) == everyone_in(matches).count(counts)
+
+  if matches.size > 0 { heads_are_players(matches[..matches.size - 1], counts) }
+}
+
+pub proof fn everyone_has_a_match(matches: [Match]) {
+  claim every pair in matches { everyone_in(matches).has(pair.first) }
+  claim every pair in matches {
+    if pair.second is some(second) { everyone_in(matches).has(second) }
+  }
+
+  claim every player in everyone_in(matches) {
+    any pair in matches { pair.first == player or pair.second == player }
+  }
+}
+
+// A bracket holds a field if it has each player as often as the field does.
+pub proof fn holds_field(matches: [Match], field: [Player]) {
+  require every player: Player {
+    head_count(matches, other => other == player) == field.count_of(player)
+  }
+
+  claim is_permutation(everyone_in(matches), field)
+
+  prove every player in everyone_in(matches) + field {
+    everyone_in(matches).count_of(player) == field.count_of(player)
+  } by {
+    heads_are_players(matches, other => other == player)
+  }
+}

@@ -1,0 +1,111 @@
+// Restates the rules about seeds match by match, which is how a bracket is built.
+part of rules
+
+// The first players of the matches are spread, and no seed who has to be spread is a second.
+pub spec fn firsts_are_spread(matches: [Match]) -> Bool {
+  every a, pair in matches {
+    (if pair.second is some(second) { second.rank() > matches.size })
+      and every b, other in matches {
+        if a != b { are_apart(pair.first, a, other.first, b, matches.size) }
+      }
+  }
+}
+
+// Two players in different matches can't meet too early.
+pub spec fn are_apart(one: Player, a: Int, other: Player, b: Int, match_count: Int) -> Bool {
+  left_when_meeting(a, b, match_count) < 2 * max(one.rank(), other.rank())
+}
+
+pub proof fn spread_by_match(matches: [Match]) {
+  require higher_seeds_come_first(matches), matches.size <= 1 << 56
+  claim seeds_are_spread(matches) == firsts_are_spread(matches)
+
+  if seeds_are_spread(matches) { firsts_follow_from_lines(matches) }
+  if firsts_are_spread(matches) { lines_follow_from_firsts(matches) }
+}
+
+proof fn firsts_follow_from_lines(matches: [Match]) {
+  require higher_seeds_come_first(matches), seeds_are_spread(matches)
+  claim firsts_are_spread(matches)
+
+  prove every a, pair in matches {
+    if pair.second is some(second) { second.rank() > matches.size }
+  } by {
+    prove left_when_meeting(2 * a + 1, 2 * a, 2 * matches.size) == 2 * matches.size
+    prove rank_on(matches, 2 * a) == pair.first.rank()
+    if pair.second is some(second) { prove rank_on(matches, 2 * a + 1) == second.rank() }
+  }
+
+  prove every a, pair in matches {
+    every b, other in matches {
+      if a != b { are_apart(pair.first, a, other.first, b, matches.size) }
+    }
+  } by {
+    meeting_is_mutual(a, b, matches.size)
+    prove left_when_meeting(2 * a, 2 * b, 2 * matches.size) == left_when_meeting(a, b, matches.size)
+    prove left_when_meeting(2 * b, 2 * a, 2 * matches.size) == left_when_meeting(b, a, matches.size)
+    prove rank_on(matches, 2 * a) == pair.first.rank()
+    prove rank_on(matches, 2 * b) == other.first.rank()
+  }
+}
+
+proof fn lines_follow_from_firsts(matches: [Match]) {
+  require higher_seeds_come_first(matches), firsts_are_spread(matches), matches.size <= 1 << 56
+  claim seeds_are_spread(matches)
+
+  prove every a in 0..2 * matches.size {
+    every b in 0..a {
+      left_when_meeting(a, b, 2 * matches.size) < 2 * max(rank_on(matches, a), rank_on(matches, b))
+    }
+  } by {
+    prove matches[a / 2].first.rank() <= rank_on(matches, a)
+    prove matches[b / 2].first.rank() <= rank_on(matches, b)
+    if a / 2 == b / 2 {
+      prove rank_on(matches, a) > matches.size
+    } else {
+      prove are_apart(matches[a / 2].first, a / 2, matches[b / 2].first, b / 2, matches.size)
+    }
+  }
+}
+
+pub proof fn meeting_is_mutual(a: Int, b: Int, line_count: Int) {
+  claim left_when_meeting(a, b, line_count) == left_when_meeting(b, a, line_count)
+}
+
+// A bracket keeps every rule but the one about clubs.
+pub spec fn is_laid_out(matches: [Match]) -> Bool {
+  is_right_size(matches)
+    and byes_are_in_order(matches)
+    and higher_seeds_come_first(matches)
+    and firsts_are_spread(matches)
+}
+
+// If a second is seeded, there are enough higher seeds to lead every match.
+pub proof fn seconds_are_weakest(matches: [Match]) {
+  require firsts_are_spread(matches), seeding.counts_up(bracket.everyone_in(matches))
+  claim every pair in matches {
+    every other in matches {
+      if pair.second is some(second) { other.first.rank() <= second.rank() }
+    }
+  }
+
+  field = bracket.everyone_in(matches)
+  top = matches.size
+  seeding.top_is_full(field, top)
+  seeding.no_seed_is_past_the_count(field)
+  heads_are_players(matches, player => seeding.is_in_top(player, top))
+  prove every pair in matches {
+    if pair.second is some(second) { second.rank() > top }
+  }
+
+  prove head_count(matches, player => seeding.is_in_top(player, top))
+    == matches.count(pair => seeding.is_in_top(pair.first, top))
+  if seeding.seed_count(field) >= top {
+    prove every pair in matches { seeding.is_in_top(pair.first, top) }
+  } else {
+    bracket.everyone_has_a_match(matches)
+    prove every pair in matches {
+      if pair.second is some(second) { second.seed is none }
+    }
+  }
+}
