@@ -42,7 +42,15 @@ pub fn players_in(matches: [Match]) -> List<Player> {
 
 // Returns the number of matches in the smallest bracket that holds this many players.
 pub fn match_count(player_count: Size) -> Int {
+  claim result.is_power_of_two() and player_count <= 2 * result
+  claim result < player_count or result == 1
+
   var count = 1
-  while 2 * count < player_count { count *= 2 }
+  while 2 * count < player_count {
+    invariant count.is_power_of_two() and (count < player_count or count == 1)
+
+    count *= 2
+  }
+
   count
 }

@@ -7,6 +7,7 @@ import ./placing
 import ./players { Name, Player }
 import ./revising
 import ./rules
+import ./seeding
 
 pub type Draw {
   pub readonly number: Int,
@@ -15,12 +16,13 @@ pub type Draw {
 }
   claim rules.is_valid(@matches, @withdrawn)
 
-// The entrants are as `entrants.read` returns them.
 pub fn make(entrants: [Player], number: Int) -> Draw uses nothing {
+  proved require rules.can_be_drawn(entrants)
   claim is_permutation(bracket.everyone_in(result.matches), entrants)
 
   var lots = random.new(number)
   var matches = placing.place(entrants, edit lots)
+  proof seeding.order_is_ignored(bracket.everyone_in(matches), entrants)
   clubs.separate(edit matches, edit lots)
   insist_on_rules(matches, entrants, [])
   Draw { number, matches }

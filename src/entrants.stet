@@ -2,6 +2,8 @@
 import csv
 import ./names
 import ./players { Name, Player, Seed }
+import ./rules
+import ./seeding
 
 pub type ListError =
   | not_utf8
@@ -31,12 +33,21 @@ pub fn ListError.message(self) -> Text {
 
 // Returns the entrants in order of name, so that the order of the rows can't affect a draw.
 pub fn read(file: [u8]) -> List<Player> {
+  claim if succeeds { rules.can_be_drawn(result) }
+
   text = file.utf8() else fail ListError.not_utf8
   var rows = csv.reader(text, separator_of(text))
   columns = read_header(edit rows)
 
   var entrants = List<Player>(), name_lines = Map<Text, Int>(), seed_lines = Map<Int, Int>()
   while next_filled_row(edit rows) {
+    invariant names.are_distinct(entrants, [])
+    invariant every entrant in entrants { name_lines.has(players.key(entrant.name)) }
+    invariant seeding.seed_count(entrants) == seed_lines.size
+    invariant every seed: Int {
+      seeding.holder_count(entrants, seed) == Int(seed_lines.has(seed))
+    }
+
     player = read_player(rows.row, columns, rows.line)
     name_key = players.key(player.name)
     if name_lines.get(name_key) is some(first) { fail ListError.repeated_name(rows.line, first) }

@@ -1,6 +1,7 @@
 // Names and clubs match if their keys do. The rules here let the rest of the program, and its
 // claims, compare them as plain text.
 import ./players { Name, Player }
+import ./seeding
 
 // No name could be mistaken for another, whether its player is in the field or has withdrawn.
 pub spec fn are_distinct(field: [Player], withdrawn: [Name]) -> Bool {
@@ -59,16 +60,43 @@ pub fn check_spellings(field: [Player]) -> Bool {
 
 // Returns the players in order of name, with each club spelled as its first member spelled it.
 pub fn standardized(field: [Player]) -> List<Player> {
+  claim result.size == field.size and clubs_have_one_spelling(result)
+  claim if are_distinct(field, []) { are_distinct(result, []) }
+  claim if seeding.counts_up(field) { seeding.counts_up(result) }
+
   var by_name = field.map(player => (players.key(player.name), player))
   by_name.sort_by(entry => entry.0[..])
-  with_one_spelling_per_club(by_name.map(entry => entry.1))
+  sorted = by_name.map(entry => entry.1)
+  prove is_permutation(sorted, field) by {
+    entries = field.map(player => (players.key(player.name), player))
+    permutation_map(by_name, entries, entry => entry.1)
+    prove entries.map(entry => entry.1) == field
+  }
+
+  proof permutation_distinct(sorted, field, player => players.key(player.name))
+  proof seeding.order_is_ignored(sorted, field)
+  with_one_spelling_per_club(sorted)
+}
+
+spec fn is_respelling(after: Player, before: Player) -> Bool {
+  after.name == before.name
+    and after.seed == before.seed
+    and if before.club is some(club) {
+      after.club is some(respelled) and players.key(respelled) == players.key(club)
+    } else {
+      after.club is none
+    }
 }
 
 fn with_one_spelling_per_club(take field: List<Player>) -> List<Player> {
-  claim clubs_have_one_spelling(result)
+  claim clubs_have_one_spelling(result) and result.size == (old field).size
+  claim every at, player in result { is_respelling(player, (old field)[at]) }
+  claim seeding.counts_up(result) == seeding.counts_up(old field)
 
   var spellings = Map<Text, Name>()
   for at, edit player in field {
+    invariant field.size == (old field).size and field[at..] == (old field)[at..]
+    invariant every i in 0..at { is_respelling(field[i], (old field)[i]) }
     invariant every key, club in spellings { players.key(club) == key }
     invariant every done in field[..at] {
       if done.club is some(club) { spellings.get(players.key(club)) == club }
@@ -79,5 +107,6 @@ fn with_one_spelling_per_club(take field: List<Player>) -> List<Player> {
     }
   }
 
+  proof seeding.only_seeds_matter(field, old field)
   field
 }

@@ -1,5 +1,5 @@
 // The rules that a bracket has to keep, and the check that every draw goes through.
-part fewest_clashes, lemmas/layout
+part fewest_clashes, lemmas/layout, lemmas/rounds
 
 import ./bracket { Match, head_count, heads_are_players }
 import ./names
@@ -82,6 +82,11 @@ pub table Flaw    | message: Str {
 // The rules above compare names and clubs as plain text, which is right if this holds.
 pub spec fn names_are_clear(field: [Player], withdrawn: [Name]) -> Bool {
   names.are_distinct(field, withdrawn) and names.clubs_have_one_spelling(field)
+}
+
+// This is all that's asked of a list of entrants.
+pub spec fn can_be_drawn(field: [Player]) -> Bool {
+  field.size >= 2 and seeding.counts_up(field) and names_are_clear(field, [])
 }
 
 pub spec fn higher_seeds_come_first(matches: [Match]) -> Bool {

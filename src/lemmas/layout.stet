@@ -68,10 +68,6 @@ proof fn lines_follow_from_firsts(matches: [Match]) {
   }
 }
 
-pub proof fn meeting_is_mutual(a: Int, b: Int, line_count: Int) {
-  claim left_when_meeting(a, b, line_count) == left_when_meeting(b, a, line_count)
-}
-
 // A bracket keeps every rule but the one about clubs.
 pub spec fn is_laid_out(matches: [Match]) -> Bool {
   is_right_size(matches)

@@ -47,6 +47,14 @@ pub proof fn order_is_ignored(a: [Player], b: [Player]) {
   claim seed_count(a) == seed_count(b) and counts_up(a) == counts_up(b)
 }
 
+pub proof fn only_seeds_matter(a: [Player], b: [Player]) {
+  require a.size == b.size, every at, player in a { player.seed == b[at].seed }
+  claim counts_up(a) == counts_up(b)
+
+  prove seed_count(a) == seed_count(b)
+  prove every seed in 1..=seed_count(a) { holder_count(a, seed) == holder_count(b, seed) }
+}
+
 proof fn sorted_seeds_tell(field: [Player], seeds: [Seed]) {
   require is_permutation(seeds, field.filter_map(player => player.seed))
   require every i in 0..seeds.size {
