@@ -9,6 +9,8 @@ pub data Match { first: Player, second: Player? = none }
 
 pub fn Match.is_bye(self) -> Bool { @second is none }
 
+pub fn Match.has(self, player: Player) -> Bool { @first == player or @second == player }
+
 pub fn Match.has_club(self, club: Str) -> Bool {
   claim result == (@first.club == club or @second?.club == club)
 

@@ -48,19 +48,17 @@ pub fn Draw.without(self, leaver: Player) -> Draw uses nothing {
   claim if succeeds {
     is_permutation(
       bracket.everyone_in(result.matches),
-      bracket.everyone_in(@matches)
-        .filter(player => player != leaver)
-        .map(player => player.after_withdrawal_of(leaver)),
+      players.left_after(leaver, bracket.everyone_in(@matches)),
     )
   }
 
-  remaining = bracket.players_in(@matches)
-    .filter(player => player != leaver)
-    .map(player => player.after_withdrawal_of(leaver))
+  remaining = players.remaining(leaver, bracket.players_in(@matches))
   if remaining.size < 2 { fail WithdrawalError.last_two }
 
   // Each withdrawal has lots of its own, which also come from the organizer's number.
   var lots = random.stream(@number, @withdrawn.size + 1)
+  proof rules.spread_by_match(@matches)
+  proof names.player_is_there_once(leaver, bracket.everyone_in(@matches))
   var matches = revising.without(leaver, @matches, edit lots)
   clubs.separate(edit matches, edit lots)
   withdrawn = @withdrawn + [leaver.name]

@@ -110,3 +110,11 @@ fn with_one_spelling_per_club(take field: List<Player>) -> List<Player> {
   proof seeding.only_seeds_matter(field, old field)
   field
 }
+
+pub proof fn player_is_there_once(player: Player, field: [Player]) {
+  require field.all_distinct(each => players.key(each.name)), field.has(player)
+  claim field.count_of(player) == 1
+
+  at = field.find(player) else return
+  prove not field.without(at).has(player)
+}

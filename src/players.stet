@@ -28,6 +28,17 @@ pub fn Player.after_withdrawal_of(self, leaver: Player) -> Player {
   if own > leaver.rank() { Player { ..self, seed: own - 1 } } else { self }
 }
 
+// Everyone but the leaver, with the lower seeds moved up.
+pub spec fn left_after(leaver: Player, field: [Player]) -> [Player] {
+  field.filter(player => player != leaver).map(player => player.after_withdrawal_of(leaver))
+}
+
+pub fn remaining(leaver: Player, field: [Player]) -> List<Player> {
+  claim result == left_after(leaver, field)
+
+  field.filter(player => player != leaver).map(player => player.after_withdrawal_of(leaver))
+}
+
 // Returns the text with single spaces between its words, and none around them.
 pub fn tidy(typed: Str) -> Text { unicode.words(typed).join(" ") }
 

@@ -39,3 +39,23 @@ pub proof fn holds_field(matches: [Match], field: [Player]) {
     heads_are_players(matches, other => other == player)
   }
 }
+
+pub proof fn each_match_played_adds_one(matches: [Match]) {
+  claim everyone_in(matches).size == matches.size + matches.count(pair => not pair.is_bye())
+
+  if matches.size > 0 { each_match_played_adds_one(matches[..matches.size - 1]) }
+}
+
+pub proof fn player_has_one_match(matches: [Match], player: Player, place: Int) {
+  require everyone_in(matches).count_of(player) == 1
+  require 0 <= place < matches.size, matches[place].has(player)
+  claim every at, pair in matches {
+    if pair.has(player) { at == place }
+  } by {
+    heads_are_players(matches, other => other == player)
+    prove head_count(matches.without(place), other => other == player) == 0
+    if at != place {
+      prove matches.without(place)[if at < place { at } else { at - 1 }] == pair
+    }
+  }
+}

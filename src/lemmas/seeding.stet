@@ -129,3 +129,31 @@ proof fn count_of_prefix<T: Exact>(items: [T], passes: fn(T) -> Bool, size: Int)
 
   prove items[..size].count(passes) == size and items[size..].count(passes) == 0
 }
+
+// When the lower seeds move up, they fill the leaver's gap.
+pub proof fn withdrawal_keeps_count(leaver: Player, field: [Player]) {
+  require counts_up(field), field.count_of(leaver) == 1, field.size <= 1 << 56
+  claim counts_up(players.left_after(leaver, field))
+  claim players.left_after(leaver, field).size == field.size - 1
+
+  left = players.left_after(leaver, field)
+  holders_move_up(leaver, field, 1)
+  prove field.has(leaver)
+  no_seed_is_past_the_count(field)
+  prove every seed in 1..=seed_count(left) { holder_count(left, seed) == 1 } by {
+    holders_move_up(leaver, field, seed)
+  }
+}
+
+proof fn holders_move_up(leaver: Player, field: [Player], seed: Int) {
+  require 1 <= seed <= 1 << 56
+  claim players.left_after(leaver, field).size == field.size - field.count_of(leaver)
+  claim seed_count(players.left_after(leaver, field))
+    == seed_count(field) - if leaver.seed is none { 0 } else { field.count_of(leaver) }
+  claim holder_count(players.left_after(leaver, field), seed)
+    == (if seed <= leaver.rank() { holder_count(field, seed) } else { 0 })
+      + (if seed >= leaver.rank() { holder_count(field, seed + 1) } else { 0 })
+      - (if seed == leaver.rank() { field.count_of(leaver) } else { 0 })
+
+  if field.size > 0 { holders_move_up(leaver, field[..field.size - 1], seed) }
+}
