@@ -18,12 +18,16 @@ pub type Draw {
 
 pub fn make(entrants: [Player], number: Int) -> Draw uses nothing {
   proved require rules.can_be_drawn(entrants)
+  claim never panics except ["deep recursion"]
+  claim terminates
   claim is_permutation(bracket.everyone_in(result.matches), entrants)
 
   var lots = random.new(number)
   var matches = placing.place(entrants, edit lots)
   proof seeding.order_is_ignored(bracket.everyone_in(matches), entrants)
   clubs.separate(edit matches, edit lots)
+  proof rules.spread_by_match(matches)
+  proof names.order_is_ignored(bracket.everyone_in(matches), entrants, [])
   insist_on_rules(matches, entrants, [])
   Draw { number, matches }
 }
@@ -44,6 +48,7 @@ pub fn Draw.player_named(self, name: Str) -> Player {
 
 pub fn Draw.without(self, leaver: Player) -> Draw uses nothing {
   require bracket.players_in(@matches).has(leaver)
+  claim never panics except ["deep recursion"]
   claim fails == (bracket.everyone_in(@matches).count(player => player != leaver) < 2)
   claim if succeeds {
     is_permutation(
@@ -62,6 +67,9 @@ pub fn Draw.without(self, leaver: Player) -> Draw uses nothing {
   var matches = revising.without(leaver, @matches, edit lots)
   clubs.separate(edit matches, edit lots)
   withdrawn = @withdrawn + [leaver.name]
+  proof rules.spread_by_match(matches)
+  proof names.withdrawal_keeps_them_clear(leaver, bracket.everyone_in(@matches), @withdrawn)
+  proof names.order_is_ignored(bracket.everyone_in(matches), remaining, withdrawn)
   insist_on_rules(matches, remaining, withdrawn)
   Draw { number: @number, withdrawn, matches }
 }
@@ -83,14 +91,17 @@ fn unify_spellings(edit matches: List<Match>) {
   }
 }
 
-// Stops the program, so that a bug can't print or save an unfair draw.
+// Stops the program, so that an unfair draw is never printed or saved. The proofs say that it can't
+// come to that, and this stays in case a build skips them.
 fn insist_on_rules(matches: [Match], entrants: [Player], withdrawn: [Name]) {
-  claim rules.is_valid(matches, withdrawn)
-    and is_permutation(bracket.everyone_in(matches), entrants)
+  proved require rules.is_valid(matches, withdrawn)
+  proved require is_permutation(bracket.everyone_in(matches), entrants)
+  claim never panics except ["deep recursion"]
 
   if rules.flaw(matches, withdrawn) is some(flaw) { panic("the new draw is wrong: {flaw.message}") }
   placed = bracket.players_in(matches).sorted_by(player => player.name[..])
-  if placed != entrants.sorted_by(player => player.name[..]) {
-    panic("the new draw has the wrong players")
-  }
+  expected = entrants.sorted_by(player => player.name[..])
+  proof names.order_is_ignored(placed, bracket.everyone_in(matches), withdrawn)
+  proof names.order_of_names_is_unique(placed, expected)
+  if placed != expected { panic("the new draw has the wrong players") }
 }

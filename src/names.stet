@@ -1,7 +1,13 @@
 // Names and clubs match if their keys do. The rules here let the rest of the program, and its
 // claims, compare them as plain text.
+part lemmas/names
+
 import ./players { Name, Player }
 import ./seeding
+
+pub spec fn are_clear(field: [Player], withdrawn: [Name]) -> Bool {
+  are_distinct(field, withdrawn) and clubs_have_one_spelling(field)
+}
 
 // No name could be mistaken for another, whether its player is in the field or has withdrawn.
 pub spec fn are_distinct(field: [Player], withdrawn: [Name]) -> Bool {
@@ -109,12 +115,4 @@ fn with_one_spelling_per_club(take field: List<Player>) -> List<Player> {
 
   proof seeding.only_seeds_matter(field, old field)
   field
-}
-
-pub proof fn player_is_there_once(player: Player, field: [Player]) {
-  require field.all_distinct(each => players.key(each.name)), field.has(player)
-  claim field.count_of(player) == 1
-
-  at = field.find(player) else return
-  prove not field.without(at).has(player)
 }

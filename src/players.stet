@@ -11,7 +11,11 @@ pub type Seed = Int where it >= 1
 pub data Player { name: Name, club: Name? = none, seed: Seed? = none }
 
 // A lower rank is stronger, and unseeded players share the last one.
-pub fn Player.rank(self) -> Int { @seed else Int.max_value() }
+pub fn Player.rank(self) -> Int {
+  claim if @seed is some(seed) { result == seed } else { result == Int.max_value() }
+
+  @seed else Int.max_value()
+}
 
 pub fn Player.is_in(self, club: Str) -> Bool { @club is some(own) and own == club }
 

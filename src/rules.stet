@@ -79,14 +79,9 @@ pub table Flaw    | message: Str {
   two_spellings   | "a club is spelled in two ways"
 }
 
-// The rules above compare names and clubs as plain text, which is right if this holds.
-pub spec fn names_are_clear(field: [Player], withdrawn: [Name]) -> Bool {
-  names.are_distinct(field, withdrawn) and names.clubs_have_one_spelling(field)
-}
-
 // This is all that's asked of a list of entrants.
 pub spec fn can_be_drawn(field: [Player]) -> Bool {
-  field.size >= 2 and seeding.counts_up(field) and names_are_clear(field, [])
+  field.size >= 2 and seeding.counts_up(field) and names.are_clear(field, [])
 }
 
 pub spec fn higher_seeds_come_first(matches: [Match]) -> Bool {
@@ -100,7 +95,7 @@ pub spec fn is_valid(matches: [Match], withdrawn: [Name]) -> Bool {
   are_kept(matches)
     and higher_seeds_come_first(matches)
     and seeding.counts_up(bracket.everyone_in(matches))
-    and names_are_clear(bracket.everyone_in(matches), withdrawn)
+    and names.are_clear(bracket.everyone_in(matches), withdrawn)
 }
 
 pub fn flaw(matches: [Match], withdrawn: [Name] = []) -> Flaw? {

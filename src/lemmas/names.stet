@@ -1,0 +1,48 @@
+// Why names stay clear as players are reordered or withdraw.
+part of names
+
+pub proof fn player_is_there_once(player: Player, field: [Player]) {
+  require field.all_distinct(each => players.key(each.name)), field.has(player)
+  claim field.count_of(player) == 1
+
+  at = field.find(player) else return
+  prove not field.without(at).has(player)
+}
+
+pub proof fn order_is_ignored(a: [Player], b: [Player], withdrawn: [Name]) {
+  require is_permutation(a, b), are_clear(b, withdrawn)
+  claim are_clear(a, withdrawn)
+
+  permutation_distinct(a, b, player => players.key(player.name))
+  permutation_has_same_items(a, b)
+}
+
+pub proof fn order_of_names_is_unique(a: [Player], b: [Player]) {
+  require is_permutation(a, b), a.all_distinct(player => players.key(player.name))
+  require a.sorted((one, other) => one.name < other.name)
+  require b.sorted((one, other) => one.name < other.name)
+  claim a == b
+
+  prove every i in 1..a.size { a[i - 1].name < a[i].name }
+
+  permutation_sorted(b, a, (one, other) => one.name < other.name)
+}
+
+pub proof fn withdrawal_keeps_them_clear(leaver: Player, field: [Player], withdrawn: [Name]) {
+  require are_clear(field, withdrawn), field.has(leaver)
+  claim are_clear(players.left_after(leaver, field), withdrawn + [leaver.name])
+
+  others = field.filter(player => player != leaver)
+  left = players.left_after(leaver, field)
+  prove others.all_distinct(player => players.key(player.name))
+  prove every player in others {
+    field.has(player) and players.key(player.name) != players.key(leaver.name)
+  }
+
+  prove every at, player in left {
+    player.name == others[at].name and player.club == others[at].club
+  }
+
+  prove (withdrawn + [leaver.name]).all_distinct(name => players.key(name))
+  prove clubs_have_one_spelling(left)
+}
