@@ -57,6 +57,15 @@ pub fn Draw.without(self, leaver: Player) -> Draw uses nothing {
     )
   }
 
+  // If any bracket with everyone else left in place would keep the rules, nobody moves.
+  claim every still: List<Match> {
+    if succeeds
+        and rules.is_valid(still, result.withdrawn)
+        and revising.moves_nobody(still, leaver, @matches) {
+      revising.moves_nobody(result.matches, leaver, @matches)
+    }
+  }
+
   remaining = players.remaining(leaver, bracket.players_in(@matches))
   if remaining.size < 2 { fail WithdrawalError.last_two }
 
@@ -65,8 +74,18 @@ pub fn Draw.without(self, leaver: Player) -> Draw uses nothing {
   proof rules.spread_by_match(@matches)
   proof names.player_is_there_once(leaver, bracket.everyone_in(@matches))
   var matches = revising.without(leaver, @matches, edit lots)
-  clubs.separate(edit matches, edit lots)
   withdrawn = @withdrawn + [leaver.name]
+  prove every still: List<Match> {
+    if rules.is_valid(still, withdrawn) and revising.moves_nobody(still, leaver, @matches) {
+      revising.moves_nobody(matches, leaver, @matches) and rules.clashes_are_forced(matches)
+    }
+  } by {
+    rules.spread_by_match(still)
+    prove rules.is_laid_out(still)
+    revising.still_brackets_clash_alike(matches, still, leaver, @matches)
+  }
+
+  clubs.separate(edit matches, edit lots)
   proof rules.spread_by_match(matches)
   proof names.withdrawal_keeps_them_clear(leaver, bracket.everyone_in(@matches), @withdrawn)
   proof names.order_is_ignored(bracket.everyone_in(matches), remaining, withdrawn)

@@ -58,20 +58,29 @@ test "any withdrawal from a small field keeps the rules, and moves nobody if tha
 type FieldSize = Int where 3 <= it <= 70
 type ClubCount = Int where 1 <= it <= 5
 
-test "the rules hold as players leave one by one, down to the last two" (
+test "as players leave, down to the last two, the rules hold and nobody moves without need" (
   size: FieldSize,
   club_count: ClubCount,
   number: Int,
 ) {
   var rng = random.new(number)
-  letters = List.filled_by(size, _ => "aab-c"[rng.below(club_count)..].first_bytes(1)).join("")
-  var field = model.field(letters, rng.below(size + 1))
+  var field = model.field_by_lot(size, "aab-c"[..club_count], rng.below(size + 1), edit rng)
   var drawn = make(field, number)
+  expect model.clash_count(drawn.matches) == model.forced_clashes(field)
   while field.size > 2 {
     leaver = field[rng.below(field.size)]
-    drawn = drawn.without(drawn.player_named(leaver.name))
+    revised = drawn.without(drawn.player_named(leaver.name))
     field = field_without(field, leaver)
-    expect model.keeps_limits(drawn.matches, field)
+    fewest = model.forced_clashes(field)
+    expect model.keeps_limits(revised.matches, field)
+      and model.clash_count(revised.matches) == fewest
+    if undisturbed(drawn, field, revised.matches.size) is some(still)
+        and model.keeps_limits(still, field)
+        and model.clash_count(still) == fewest {
+      expect moved_count(drawn, revised) == 0
+    }
+
+    drawn = revised
   }
 
   expect drawn.without(field[0]) fails WithdrawalError.last_two

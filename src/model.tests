@@ -119,6 +119,22 @@ pub fn fewest_clashes(entrants: [Player], legal: [Pairings]) -> Int {
   counts.min() else panic("every field has a legal bracket")
 }
 
+// The same for a field of any size. Only a club with more members than there are matches open to
+// them has to clash, and the matches of the seeds with byes aren't open.
+pub fn forced_clashes(entrants: [Player]) -> Int {
+  var line_count = 2
+  while line_count < entrants.size { line_count *= 2 }
+  unplaced =
+    entrants.filter(player => not (player.seed is some(s) and s <= line_count - entrants.size))
+  open_matches = line_count / 2 - (entrants.size - unplaced.size)
+  var members = Map<Text, Int>()
+  for player in unplaced {
+    if player.club is some(club) { members.increment(club) }
+  }
+
+  max((members.values().max() else 0) - open_matches, 0)
+}
+
 // Returns every way to give this many players one of two clubs, or none, in the form `field` takes.
 pub fn every_club_list(size: Int) -> List<Text> {
   if size == 0 { return [""] }

@@ -1,5 +1,5 @@
 // Mends a bracket after a withdrawal, leaving most players where they are.
-part lemmas/groups, lemmas/regrouping, lemmas/vacancy, lemmas/room
+part lemmas/groups, lemmas/regrouping, lemmas/vacancy, lemmas/room, lemmas/steadiness
 
 import random { Rng }
 import ./bracket { Match }
@@ -10,6 +10,24 @@ import ./seeding
 // The players in each match, strongest first. Partway through, a match may have none or three.
 type Groups = List<List<Player>>
 
+// Each match has just those who are left from the same match before, or from the two that merged.
+pub spec fn moves_nobody(after: [Match], leaver: Player, before: [Match]) -> Bool {
+  merged = merged_in(after, before)
+  after.size * merged == before.size and every at, pair in after {
+    is_permutation(pair.players(), players.left_after(leaver, neighbors(before, at, merged)))
+  }
+}
+
+spec fn merged_in(after: [Match], before: [Match]) -> Int {
+  if after.size == before.size { 1 } else { 2 }
+}
+
+// The players in the `merged` matches that become the one at this place.
+spec fn neighbors(matches: [Match], at: Int, merged: Int) -> [Player] {
+  if at < 0 or merged < 1 or (at + 1) * merged > matches.size { return [] }
+  bracket.everyone_in(matches[at * merged..(at + 1) * merged])
+}
+
 // Returns the bracket without the leaver, with the seeds spread and the byes in order. It may have
 // clashes that could be avoided.
 pub fn without(leaver: Player, matches: [Match], edit lots: Rng) -> List<Match> {
@@ -19,6 +37,11 @@ pub fn without(leaver: Player, matches: [Match], edit lots: Rng) -> List<Match> 
     bracket.everyone_in(result),
     players.left_after(leaver, bracket.everyone_in(matches)),
   )
+  claim every still: List<Match> {
+    if rules.is_laid_out(still) and moves_nobody(still, leaver, matches) {
+      moves_nobody(result, leaver, matches)
+    }
+  }
 
   player_count = bracket.players_in(matches).size - 1
   match_count = bracket.match_count(player_count)
@@ -32,6 +55,13 @@ pub fn without(leaver: Player, matches: [Match], edit lots: Rng) -> List<Match> 
   proof regrouping_keeps_players(groups, leaver, matches, merged)
   proof regrouping_leaves_a_gap(groups, leaver, matches, merged, place)
   proof regrouping_keeps_spread(groups, leaver, matches, merged, place)
+  spec unmoved = groups
+  prove every still: List<Match> {
+    if rules.is_laid_out(still) and moves_nobody(still, leaver, matches) { is_settled(unmoved) }
+  } by {
+    still_bracket_is_settled(unmoved, leaver, matches, merged, still)
+  }
+
   if leaver.seed is some(rank) {
     spread_seeds(edit groups, rank, place / merged, proof_only(merged + 1))
   }
@@ -41,6 +71,8 @@ pub fn without(leaver: Player, matches: [Match], edit lots: Rng) -> List<Match> 
   revised = groups.map(as_match)
   proof groups_make_a_bracket(groups, revised)
   proof seeding.order_is_ignored(bracket.everyone_in(revised), everyone_in(groups))
+  prove every at, pair in revised { pair.players() == groups[at] }
+  prove if is_settled(unmoved) { groups == unmoved and moves_nobody(revised, leaver, matches) }
   revised
 }
 
@@ -78,6 +110,7 @@ fn spread_seeds(edit groups: Groups, leaver_rank: Int, leaver_place: Int, limit:
   proved require have_one_gap(groups, leaver_place, limit)
   claim are_regrouped(groups, old groups) and are_spread(groups)
   claim at_most_one_is_empty(groups) and every group in groups { group.size <= limit }
+  claim if are_spread(old groups) { groups == old groups }
 
   var vacancy = leaver_place, rank = 1
   proof top_seed_is_free(groups, vacancy, leaver_rank)
@@ -85,6 +118,7 @@ fn spread_seeds(edit groups: Groups, leaver_rank: Int, leaver_place: Int, limit:
     invariant rank.is_power_of_two() and rank <= groups.size
     invariant are_regrouped(groups, old groups) and have_one_gap(groups, vacancy, limit)
     invariant are_spread_around(groups, vacancy, max(leaver_rank, rank + 1))
+    invariant if are_spread(old groups) { groups == old groups }
 
     proof rules.double_is_power(rank)
     proof rules.powers_are_far_apart(rank, groups.size)
@@ -99,6 +133,10 @@ fn spread_seeds(edit groups: Groups, leaver_rank: Int, leaver_place: Int, limit:
     at = groups[place].find_where(player => player.seed == rank) else panic("it was just found")
     section_size = groups.size / rank
     proof rules.sections_tell_meeting(place, vacancy, rank, groups.size)
+    prove if are_spread(groups) { rules.meeting(place, vacancy, groups.size) >= 2 * rank } by {
+      spread_seed_can_stay(groups, vacancy, rank, place, at)
+    }
+
     if place / section_size == vacancy / section_size {
       proof seed_can_stay(groups, vacancy, rank, place, at)
       continue
@@ -120,11 +158,13 @@ fn make_room(edit groups: Groups, bye_count: Int) {
   proved require every group in groups { group.size <= capacity(group, bye_count) + 1 }
   claim are_regrouped(groups, old groups) and are_spread(groups) and at_most_one_is_empty(groups)
   claim every group in groups { group.size <= capacity(group, bye_count) }
+  claim if have_room(old groups) { groups == old groups }
 
   for at in 0..groups.size {
     invariant are_regrouped(groups, old groups) and are_spread(groups)
     invariant at_most_one_is_empty(groups)
     invariant every i, group in groups { group.size <= capacity(group, bye_count) + Int(i >= at) }
+    invariant if have_room(old groups) { groups == old groups }
 
     if groups[at].size <= capacity(groups[at], bye_count) { continue }
     last = groups[at].size - 1
@@ -155,6 +195,7 @@ fn fill_empty_match(edit groups: Groups, edit lots: Rng) {
   proved require have_room(groups)
   claim are_regrouped(groups, old groups) and are_spread(groups) and have_room(groups)
   claim every group in groups { group.size > 0 }
+  claim if is_settled(old groups) { groups == old groups }
 
   empty = groups.find_where(group => group.is_empty()) else return
   proof some_match_is_played(groups)

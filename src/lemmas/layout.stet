@@ -105,3 +105,21 @@ pub proof fn seconds_are_weakest(matches: [Match]) {
     }
   }
 }
+
+// Everyone with a bye outranks a seed who plays, so that seed's number is past the count of byes.
+pub proof fn top_seeds_have_the_byes(matches: [Match], played: Match, player: Player) {
+  require byes_are_in_order(matches), seeding.counts_up(bracket.everyone_in(matches))
+  require matches.has(played), played.has(player), not played.is_bye(), matches.size <= 1 << 56
+  claim player.rank() > 2 * matches.size - bracket.everyone_in(matches).size
+
+  bracket.each_match_played_adds_one(matches)
+  seed = player.seed else return
+  seeding.top_is_full(bracket.everyone_in(matches), seed)
+  heads_are_players(matches, other => seeding.is_in_top(other, seed))
+  prove every pair in matches {
+    if pair.is_bye() { seeding.is_in_top(pair.first, seed) }
+  }
+
+  prove head_count(matches, other => seeding.is_in_top(other, seed)) > bye_count(matches)
+  prove bye_count(matches) + matches.count(pair => not pair.is_bye()) == matches.size
+}

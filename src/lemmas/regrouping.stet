@@ -23,11 +23,6 @@ spec fn is_regrouped(
     }
 }
 
-spec fn neighbors(matches: [Match], at: Int, merged: Int) -> [Player] {
-  if at < 0 or merged < 1 or (at + 1) * merged > matches.size { return [] }
-  bracket.everyone_in(matches[at * merged..(at + 1) * merged])
-}
-
 proof fn bracket_stays_or_halves(leaver: Player, matches: [Match], match_count: Int) {
   require can_leave(leaver, matches), match_count.is_power_of_two()
   require match_count < bracket.everyone_in(matches).size - 1 <= 2 * match_count
