@@ -8,6 +8,9 @@ import ./entrants
 import ./report
 import ./saved
 
+// A file is only ever replaced whole, while other runs wait, and is never removed.
+claim never uses files except [io.read, io.update]
+
 // Makes a reproducible draw for a knockout tournament.
 type Command =
   | make(entrants: cli.File, Make)        // draw a CSV list with the columns name, club and seed

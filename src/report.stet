@@ -7,11 +7,15 @@ import ./players { Player }
 const round_width = 6
 
 pub fn of_draw(drawn: Draw) -> Text {
+  claim result.ends_with(clashes(drawn.matches))
+
   [summary(drawn), tree(drawn.matches), clashes(drawn.matches)].join("\n")
 }
 
 // Says who has to be told of a change, and then shows the revised draw.
 pub fn of_withdrawal(leaver: Player, before: Draw, after: Draw) -> Text {
+  claim result.ends_with(clashes(after.matches))
+
   var text = "{label(leaver)} has withdrawn.\n"
   has_lower_seeds = bracket.players_in(before.matches)
     .any(player => player.seed is some(seed) and seed > leaver.rank())
@@ -63,16 +67,33 @@ fn summary(drawn: Draw) -> Text {
   text
 }
 
+const no_clashes = "No clubmates meet in the first round.\n"
+
 fn clashes(matches: [Match]) -> Text {
+  claim lists_clashes(result, matches)
+  claim (result == no_clashes) == not matches.any(pair => pair.is_clash())
+
   var lines = ""
   for at, pair in matches {
-    if pair.is_clash() and pair.first.club is some(club) and pair.second is some(second) {
-      lines.add("  Match {at + 1}: {pair.first.name} v {second.name} ({club})\n")
-    }
+    invariant lists_clashes(lines, matches[..at])
+    invariant lines.is_empty() == not matches[..at].any(earlier => earlier.is_clash())
+
+    if pair.is_clash() { lines.add(clash_line(at, pair)) }
   }
 
-  if lines.is_empty() { return "No clubmates meet in the first round.\n" }
+  if lines.is_empty() { return no_clashes }
   "Unavoidable club clashes in the first round:\n{lines}"
+}
+
+spec fn lists_clashes(text: Str, matches: [Match]) -> Bool {
+  every at, pair in matches {
+    if pair.is_clash() { text.contains(clash_line(at, pair)) }
+  }
+}
+
+fn clash_line(at: Size, pair: Match) -> Text {
+  (some(club), some(second)) = (pair.first.club, pair.second) else panic("it's a clash")
+  "  Match {at + 1}: {pair.first.name} v {second.name} ({club})\n"
 }
 
 // Draws the bracket, with a row for each player or bye, and a row between each two for a match.
