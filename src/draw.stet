@@ -95,8 +95,20 @@ pub fn Draw.without(self, leaver: Player) -> Draw uses nothing {
 
 // Takes back a draw that was saved, which someone may have edited since.
 pub fn restore(number: Int, take withdrawn: List<Name>, take matches: List<Match>) -> Draw {
-  if not names.check_spellings(bracket.players_in(matches)) { unify_spellings(edit matches) }
-  if rules.flaw(matches, withdrawn) is some(flaw) { fail flaw }
+  claim if rules.is_valid(old matches, old withdrawn) {
+    succeeds
+      and result.matches == old matches
+      and result.withdrawn == old withdrawn
+      and result.number == number
+  }
+
+  var found = rules.flaw(matches, withdrawn)
+  if found is not none and not names.check_spellings(bracket.players_in(matches)) {
+    unify_spellings(edit matches)
+    found = rules.flaw(matches, withdrawn)
+  }
+
+  if found is some(flaw) { fail flaw }
   Draw { number, withdrawn, matches }
 }
 

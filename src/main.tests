@@ -114,6 +114,16 @@ test "clubmates in an edited draw are clubmates however their club is spelled" w
     expect run_command("show d.json")
       == failure(1, "d.json isn't a valid draw: clubmates meet who could be kept apart")
 
+    // These clashes would look avoidable if there were two clubs.
+    write_file("d.json", edited_draw([
+      ("Al", "North"),
+      ("Bo", "North"),
+      ("Cy", spelling),
+      ("Di", spelling),
+    ]))
+    expect run_command("show d.json").stdout
+      .ends_with("  Match 1: Al v Bo (North)\n  Match 2: Cy v Di (North)\n")
+
     // This one keeps the rules, and a withdrawal has to keep Al and Bo apart.
     write_file("d.json", edited_draw([("Al", "North"), ("Cy", "X"), ("Bo", spelling), ("Di", "X")]))
     revised = run_command("withdraw d.json Di").stdout
