@@ -16,9 +16,17 @@ if tail -n +2 first | cmp -s - other; then echo "another number gave the same dr
 test "$(head -n 1 first)" = "Draw number 7: 40,000 players, 64 seeds, 25,536 byes"
 test "$(tail -n 1 first)" = "No clubmates meet in the first round."
 
+# Each player is on one line of the bracket.
+sed -n 's/^ .* \(P[0-9]*\) (.*/\1/p' first | sort > printed
+tail -n +2 list.csv | cut -d , -f 1 | sort | cmp - printed
+
 "$PROGRAM" show draw.json | cmp - first
 "$PROGRAM" withdraw draw.json P1 > revised
 test "$(head -n 1 revised)" = "[1] P1 (Big) has withdrawn."
 grep -qF "[1] P2 (Big)" revised
 "$PROGRAM" show draw.json > shown
 test "$(head -n 1 shown)" = "Draw number 7: 39,999 players, 63 seeds, 25,537 byes"
+
+# These came from the first version, and a published draw must never change.
+test "$(cksum < first)" = "3453225018 19780438"
+test "$(cksum < revised)" = "731850328 19780885"
