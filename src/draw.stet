@@ -21,6 +21,7 @@ pub fn make(entrants: [Player], number: Int) -> Draw uses nothing {
   claim never panics except ["deep recursion"]
   claim terminates
   claim is_permutation(bracket.everyone_in(result.matches), entrants)
+  claim result.number == number and result.withdrawn.is_empty()
 
   var lots = random.new(number)
   var matches = placing.place(entrants, edit lots)
@@ -50,6 +51,10 @@ pub fn Draw.without(self, leaver: Player) -> Draw uses nothing {
   require bracket.players_in(@matches).has(leaver)
   claim never panics except ["deep recursion"]
   claim fails == (bracket.everyone_in(@matches).count(player => player != leaver) < 2)
+  claim if succeeds {
+    result.number == @number and result.withdrawn == @withdrawn + [leaver.name]
+  }
+
   claim if succeeds {
     is_permutation(
       bracket.everyone_in(result.matches),
