@@ -48,11 +48,6 @@ pub fn match_count(player_count: Size) -> Int {
   claim result < player_count or result == 1
 
   var count = 1
-  while 2 * count < player_count {
-    invariant count.is_power_of_two() and (count < player_count or count == 1)
-
-    count *= 2
-  }
-
+  while 2 * count < player_count { count *= 2 }
   count
 }

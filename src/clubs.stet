@@ -26,8 +26,6 @@ pub fn separate(edit matches: List<Match>, edit lots: Rng) {
       }
     }
 
-    invariant if rules.clashes_are_forced(old matches) { matches == old matches }
-
     if matches[at].is_clash() and matches[at].first.club is some(club) and done.add(club) {
       separate_club(edit matches, club, edit lots)
     }
@@ -77,7 +75,6 @@ fn separate_club(edit matches: List<Match>, club: Str, edit lots: Rng) {
     invariant lists(clashes[parted..], :clash, club, matches, matches.size)
     invariant lists(other_matches, :other_match, club, matches, matches.size)
     invariant lists(spare_byes, :spare_bye, club, matches, matches.size)
-    invariant if rules.is_everywhere(old matches, club) { matches == old matches }
 
     other = other_matches.pop() else spare_byes.pop() else return
     trade(edit matches, club, at, other)

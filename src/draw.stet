@@ -25,7 +25,6 @@ pub fn make(entrants: [Player], number: Int) -> Draw uses nothing {
 
   var lots = random.new(number)
   var matches = placing.place(entrants, edit lots)
-  proof seeding.order_is_ignored(bracket.everyone_in(matches), entrants)
   clubs.separate(edit matches, edit lots)
   proof rules.spread_by_match(matches)
   proof names.order_is_ignored(bracket.everyone_in(matches), entrants, [])
@@ -86,12 +85,10 @@ pub fn Draw.without(self, leaver: Player) -> Draw uses nothing {
     }
   } by {
     rules.spread_by_match(still)
-    prove rules.is_laid_out(still)
     revising.still_brackets_clash_alike(matches, still, leaver, @matches)
   }
 
   clubs.separate(edit matches, edit lots)
-  proof rules.spread_by_match(matches)
   proof names.withdrawal_keeps_them_clear(leaver, bracket.everyone_in(@matches), @withdrawn)
   proof names.order_is_ignored(bracket.everyone_in(matches), remaining, withdrawn)
   insist_on_rules(matches, remaining, withdrawn)
@@ -137,7 +134,6 @@ fn insist_on_rules(matches: [Match], entrants: [Player], withdrawn: [Name]) {
   if rules.flaw(matches, withdrawn) is some(flaw) { panic("the new draw is wrong: {flaw.message}") }
   placed = bracket.players_in(matches).sorted_by(player => player.name[..])
   expected = entrants.sorted_by(player => player.name[..])
-  proof names.order_is_ignored(placed, bracket.everyone_in(matches), withdrawn)
   proof names.order_of_names_is_unique(placed, expected)
   if placed != expected { panic("the new draw has the wrong players") }
 }

@@ -22,10 +22,6 @@ pub fn check_distinct(field: [Player], withdrawn: [Name]) -> Bool {
   claim result == are_distinct(field, withdrawn)
 
   keys = field.map(player => players.key(player.name)) + withdrawn.map(name => players.key(name))
-  prove every at, player in field { keys[at] == players.key(player.name) }
-  prove every at, name in withdrawn { keys[field.size + at] == players.key(name) }
-  prove if are_distinct(field, withdrawn) { keys.all_distinct(key => key) }
-  prove if keys.all_distinct(key => key) { are_distinct(field, withdrawn) }
   has_no_repeats(keys)
 }
 
@@ -60,7 +56,6 @@ pub fn check_spellings(field: [Player]) -> Bool {
 
   prove spellings.all_distinct(club => club)
   keys = spellings.map(club => players.key(club))
-  prove every at, club in spellings { keys[at] == players.key(club) }
   has_no_repeats(keys)
 }
 
@@ -101,8 +96,6 @@ fn with_one_spelling_per_club(take field: List<Player>) -> List<Player> {
 
   var spellings = Map<Text, Name>()
   for at, edit player in field {
-    invariant field.size == (old field).size and field[at..] == (old field)[at..]
-    invariant every i in 0..at { is_respelling(field[i], (old field)[i]) }
     invariant every key, club in spellings { players.key(club) == key }
     invariant every done in field[..at] {
       if done.club is some(club) { spellings.get(players.key(club)) == club }

@@ -23,7 +23,6 @@ pub fn place(entrants: [Player], edit lots: Rng) -> List<Match> {
     second: if leader < bye_count { none } else { lineup[match_count + leader - bye_count] },
   })
 
-  proof seeding.order_is_ignored(lineup, entrants)
   proof dealing_keeps_rules(matches, lineup, order)
   proof dealing_keeps_players(matches, lineup, order)
   matches
@@ -40,7 +39,6 @@ fn line_up(entrants: [Player], match_count: Int, bye_count: Int, edit lots: Rng)
   var lineup = entrants.sorted_by(player => player.rank())
   spread_count = min(entrants.count(player => player.seed is not none), match_count)
   spec seed_count = seeding.seed_count(entrants)
-  proof seeding.order_is_ignored(lineup, entrants)
   prove every cut in 0..=match_count { splits_at(lineup, cut, seed_count) } by {
     ranking_splits_anywhere(lineup, cut)
   }
@@ -51,6 +49,7 @@ fn line_up(entrants: [Player], match_count: Int, bye_count: Int, edit lots: Rng)
     invariant is_permutation(lineup, entrants) and lineup.size == entrants.size
     invariant keeps_tiers(lineup, match_count, bye_count, seed_count)
 
+    // No tier ends among the seeds who now draw lots.
     proof rules.double_is_power(start)
     prove every cut in start + 1..2 * start { not cut.is_power_of_two() } by {
       if cut.is_power_of_two() { rules.powers_are_far_apart(start, cut) }
@@ -100,8 +99,6 @@ fn standard_order(match_count: Int) -> List<Int> {
     }
 
     proof doubling_keeps_spread(order, doubled)
-    proof rules.double_is_power(order.size)
-    proof rules.powers_are_far_apart(order.size, match_count)
     order = doubled
   }
 

@@ -115,10 +115,8 @@ fn spread_seeds(edit groups: Groups, leaver_rank: Int, leaver_place: Int, limit:
   var vacancy = leaver_place, rank = 1
   proof top_seed_is_free(groups, vacancy, leaver_rank)
   while rank < groups.size {
-    invariant rank.is_power_of_two() and rank <= groups.size
     invariant are_regrouped(groups, old groups) and have_one_gap(groups, vacancy, limit)
     invariant are_spread_around(groups, vacancy, max(leaver_rank, rank + 1))
-    invariant if are_spread(old groups) { groups == old groups }
 
     proof rules.double_is_power(rank)
     proof rules.powers_are_far_apart(rank, groups.size)

@@ -171,17 +171,6 @@ proof fn winners_stand_for_their_matches(ranks: [Int], winners: [Int]) {
   require every at, winner in winners { winner == min(ranks[2 * at], ranks[2 * at + 1]) }
   require every at in 0..winners.size { max(ranks[2 * at], ranks[2 * at + 1]) > winners.size }
   claim ranks_are_spread(ranks) == ranks_are_spread(winners)
-
-  if ranks_are_spread(winners) {
-    prove every a in 0..ranks.size {
-      every b in 0..a {
-        left_when_meeting(a, b, ranks.size) < 2 * max(ranks[a], ranks[b])
-      }
-    } by {
-      prove winners[a / 2] <= ranks[a] and winners[b / 2] <= ranks[b]
-      cases a / 2 == b / 2
-    }
-  }
 }
 
 fn check_clashes(matches: [Match]) -> Bool {

@@ -53,9 +53,5 @@ pub proof fn player_has_one_match(matches: [Match], player: Player, place: Int) 
     if pair.has(player) { at == place }
   } by {
     heads_are_players(matches, other => other == player)
-    prove head_count(matches.without(place), other => other == player) == 0
-    if at != place {
-      prove matches.without(place)[if at < place { at } else { at - 1 }] == pair
-    }
   }
 }

@@ -56,7 +56,6 @@ proof fn trade_keeps_layout(before: [Match], after: [Match], at: Int, other: Int
   prove rules.is_right_size(after)
   prove rules.higher_seeds_come_first(after)
   prove rules.byes_are_in_order(after)
-  prove rules.firsts_are_spread(after)
 }
 
 proof fn trade_keeps_players(before: [Match], after: [Match], at: Int, other: Int) {

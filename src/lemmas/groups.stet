@@ -87,9 +87,7 @@ proof fn moving_keeps_players(
       == before[from].count(other => other == player) + before[to].count(other => other == player)
   }
 
-  permutation_size(everyone_in(after), everyone_in(before))
   seeding.order_is_ignored(everyone_in(after), everyone_in(before))
-  prove is_ranked(after[from])
 }
 
 proof fn groups_hold_everyone(groups: [List<Player>]) {
@@ -115,7 +113,6 @@ proof fn seeds_are_unique(groups: [List<Player>]) {
     }
   } by {
     if one.seed is some(seed) and one.seed == player.seed {
-      groups_hold_everyone(groups)
       seeding.no_seed_is_past_the_count(everyone_in(groups))
       prove seeding.holder_count(everyone_in(groups), seed) == 1
       only_one_passes(groups, each => each.seed is some(own) and own == seed, a, i, b, j)
@@ -138,11 +135,7 @@ proof fn only_one_passes(
 
   groups_count_everyone(groups, passes)
   rest = groups.with_item_at(a, groups[a].without(i))
-  prove rest.sum(group => group.count(passes)) == 0
   prove rest[b].count(passes) == 0
-  if a == b and i != j {
-    prove rest[b][if j < i { j } else { j - 1 }] == groups[b][j]
-  }
 }
 
 // Only the first in a group can be one of the seeds who have to be spread.

@@ -21,7 +21,6 @@ pub proof fn spread_by_match(matches: [Match]) {
   claim seeds_are_spread(matches) == firsts_are_spread(matches)
 
   if seeds_are_spread(matches) { firsts_follow_from_lines(matches) }
-  if firsts_are_spread(matches) { lines_follow_from_firsts(matches) }
 }
 
 proof fn firsts_follow_from_lines(matches: [Match]) {
@@ -32,8 +31,6 @@ proof fn firsts_follow_from_lines(matches: [Match]) {
     if pair.second is some(second) { second.rank() > matches.size }
   } by {
     prove left_when_meeting(2 * a + 1, 2 * a, 2 * matches.size) == 2 * matches.size
-    prove rank_on(matches, 2 * a) == pair.first.rank()
-    if pair.second is some(second) { prove rank_on(matches, 2 * a + 1) == second.rank() }
   }
 
   prove every a, pair in matches {
@@ -43,28 +40,6 @@ proof fn firsts_follow_from_lines(matches: [Match]) {
   } by {
     meeting_is_mutual(a, b, matches.size)
     prove left_when_meeting(2 * a, 2 * b, 2 * matches.size) == left_when_meeting(a, b, matches.size)
-    prove left_when_meeting(2 * b, 2 * a, 2 * matches.size) == left_when_meeting(b, a, matches.size)
-    prove rank_on(matches, 2 * a) == pair.first.rank()
-    prove rank_on(matches, 2 * b) == other.first.rank()
-  }
-}
-
-proof fn lines_follow_from_firsts(matches: [Match]) {
-  require higher_seeds_come_first(matches), firsts_are_spread(matches), matches.size <= 1 << 56
-  claim seeds_are_spread(matches)
-
-  prove every a in 0..2 * matches.size {
-    every b in 0..a {
-      left_when_meeting(a, b, 2 * matches.size) < 2 * max(rank_on(matches, a), rank_on(matches, b))
-    }
-  } by {
-    prove matches[a / 2].first.rank() <= rank_on(matches, a)
-    prove matches[b / 2].first.rank() <= rank_on(matches, b)
-    if a / 2 == b / 2 {
-      prove rank_on(matches, a) > matches.size
-    } else {
-      prove are_apart(matches[a / 2].first, a / 2, matches[b / 2].first, b / 2, matches.size)
-    }
   }
 }
 
@@ -120,6 +95,6 @@ pub proof fn top_seeds_have_the_byes(matches: [Match], played: Match, player: Pl
     if pair.is_bye() { seeding.is_in_top(pair.first, seed) }
   }
 
+  // The byes and this player are all in the top `seed`.
   prove head_count(matches, other => seeding.is_in_top(other, seed)) > bye_count(matches)
-  prove bye_count(matches) + matches.count(pair => not pair.is_bye()) == matches.size
 }

@@ -4,17 +4,11 @@ part of names
 pub proof fn player_is_there_once(player: Player, field: [Player]) {
   require field.all_distinct(each => players.key(each.name)), field.has(player)
   claim field.count_of(player) == 1
-
-  at = field.find(player) else return
-  prove not field.without(at).has(player)
 }
 
 pub proof fn order_is_ignored(a: [Player], b: [Player], withdrawn: [Name]) {
   require is_permutation(a, b), are_clear(b, withdrawn)
   claim are_clear(a, withdrawn)
-
-  permutation_distinct(a, b, player => players.key(player.name))
-  permutation_has_same_items(a, b)
 }
 
 pub proof fn order_of_names_is_unique(a: [Player], b: [Player]) {
@@ -22,10 +16,6 @@ pub proof fn order_of_names_is_unique(a: [Player], b: [Player]) {
   require a.sorted((one, other) => one.name < other.name)
   require b.sorted((one, other) => one.name < other.name)
   claim a == b
-
-  prove every i in 1..a.size { a[i - 1].name < a[i].name }
-
-  permutation_sorted(b, a, (one, other) => one.name < other.name)
 }
 
 pub proof fn withdrawal_keeps_them_clear(leaver: Player, field: [Player], withdrawn: [Name]) {

@@ -58,28 +58,10 @@ proof fn doubling_keeps_spread(order: [Int], doubled: [Int]) {
   require is_spread_order(order), is_doubled(doubled, order, 2 * order.size)
   claim is_spread_order(doubled)
 
-  prove every at, leader in doubled {
-    leader == order[at / 2] or leader == doubled.size - 1 - order[at / 2]
-  } by {
-    cases at % 2 == 0
-  }
-
   prove every leader in 0..doubled.size { doubled.count_of(leader) == 1 } by {
     doubling_adds_rivals(order, doubled, doubled.size, leader)
     low = min(leader, doubled.size - 1 - leader)
     prove order.count_of(low) == 1 and order.count(each => each == low) == 1
-    prove order.count(each => each == doubled.size - 1 - low) == 0
-  }
-
-  prove every a, one in doubled {
-    every b, other in doubled {
-      if a != b {
-        rules.left_when_meeting(a, b, doubled.size) <= 2 * max(one, other)
-      }
-    }
-  } by {
-    prove order[a / 2] <= one and order[b / 2] <= other
-    cases a / 2 == b / 2
   }
 }
 
@@ -92,7 +74,6 @@ proof fn doubling_adds_rivals(order: [Int], doubled: [Int], size: Int, leader: I
   if order.size == 0 { return }
   last = order.size - 1
   doubling_adds_rivals(order[..last], doubled[..2 * last], size, leader)
-  prove doubled == doubled[..2 * last] + [doubled[2 * last], doubled[2 * last + 1]]
 }
 
 // These are the matches that `place` makes from a lineup and an order.
@@ -120,15 +101,6 @@ proof fn dealing_keeps_rules(matches: [Match], lineup: [Player], order: [Int]) {
   prove splits_at(lineup, order.size, seed_count)
   prove splits_at(lineup, 2 * order.size - lineup.size, seed_count)
   prove order.count_of(order.size - 1) == 1
-  prove rules.is_right_size(matches) by {
-    if order.find(order.size - 1) is some(at) { prove matches[at].second is not none }
-  }
-
-  prove rules.byes_are_in_order(matches)
-  prove rules.higher_seeds_come_first(matches)
-  prove every pair in matches {
-    if pair.second is some(second) { second.rank() > matches.size }
-  }
 
   prove every a, pair in matches {
     every b, other in matches {
@@ -138,7 +110,8 @@ proof fn dealing_keeps_rules(matches: [Match], lineup: [Player], order: [Int]) {
     rules.meeting_is_a_round(a, b, order.size)
     left = rules.left_when_meeting(a, b, order.size)
     rules.half_is_power(left)
-    prove splits_at(lineup, left / 2, seed_count)
+
+    // The later of the two leaders is outside the tier that has to be kept apart until that round.
     prove not seeding.is_in_top(lineup[max(order[a], order[b])], left / 2)
   }
 }
@@ -165,7 +138,6 @@ proof fn dealing_keeps_players(matches: [Match], lineup: [Player], order: [Int])
       leader => copies_dealt(player, lineup, size, leader),
     )
     first_leaders_deal_in_order(player, lineup, size, size)
-    prove lineup == lineup[..size] + lineup[size..]
   }
 
   bracket.holds_field(matches, lineup)

@@ -34,8 +34,6 @@ proof fn bracket_stays_or_halves(leaver: Player, matches: [Match], match_count: 
   bracket.everyone_has_a_match(matches)
   bracket.each_match_played_adds_one(matches)
   prove matches.size < bracket.everyone_in(matches).size <= 2 * matches.size
-  if matches.size < match_count { rules.powers_are_far_apart(matches.size, match_count) }
-  if matches.size > match_count { rules.powers_are_far_apart(match_count, matches.size) }
 }
 
 proof fn regrouping_keeps_players(
@@ -54,10 +52,8 @@ proof fn regrouping_keeps_players(
 
   field = players.left_after(leaver, bracket.everyone_in(matches))
   first_groups_hold_first_matches(groups, leaver, matches, merged, groups.size)
-  prove groups[..groups.size] == groups and matches[..groups.size * merged] == matches
   seeding.withdrawal_keeps_count(leaver, bracket.everyone_in(matches))
   seeding.order_is_ignored(everyone_in(groups), field)
-  permutation_size(everyone_in(groups), field)
 }
 
 proof fn first_groups_hold_first_matches(
@@ -78,9 +74,7 @@ proof fn first_groups_hold_first_matches(
   last = end - 1
   first_groups_hold_first_matches(groups, leaver, matches, merged, last)
   earlier = bracket.everyone_in(matches[..last * merged])
-  prove everyone_in(groups[..end]) == everyone_in(groups[..last]) + groups[last]
   prove matches[..end * merged] == matches[..last * merged] + matches[last * merged..end * merged]
-  prove bracket.everyone_in(matches[..end * merged]) == earlier + neighbors(matches, last, merged)
   prove players.left_after(leaver, earlier + neighbors(matches, last, merged))
     == players.left_after(leaver, earlier)
       + players.left_after(leaver, neighbors(matches, last, merged))
@@ -94,12 +88,6 @@ proof fn neighbors_by_match(matches: [Match], at: Int, merged: Int) {
     } else {
       matches[2 * at].players() + matches[2 * at + 1].players()
     }
-
-  if merged == 1 {
-    prove matches[at..at + 1] == [matches[at]]
-  } else {
-    prove matches[2 * at..2 * at + 2] == [matches[2 * at], matches[2 * at + 1]]
-  }
 }
 
 // A bracket halves only when it had one match that was played, so no group has four.
@@ -153,9 +141,7 @@ proof fn regrouping_keeps_spread(
   claim if leaver.seed is none { are_spread(groups) }
 
   vacancy = place / merged
-  prove 0 <= vacancy < groups.size
   neighbors_by_match(matches, vacancy, merged)
-  prove neighbors(matches, vacancy, merged).has(leaver)
   prove every b, other in groups {
     every lower in other {
       rules.meeting(vacancy, b, groups.size)
@@ -224,13 +210,9 @@ proof fn neighbors_were_spread(
   neighbors_by_match(matches, b, merged)
   x = if merged == 1 { a } else if matches[2 * a].has(one) { 2 * a } else { 2 * a + 1 }
   y = if merged == 1 { b } else if matches[2 * b].has(other) { 2 * b } else { 2 * b + 1 }
-  prove matches[x].has(one) and matches[y].has(other)
   rules.no_round_is_between(a, b, size, 1)
-  if x == y {
-    prove max(one.rank(), other.rank()) > matches.size
-  } else {
+  if x != y {
     prove rules.are_apart(matches[x].first, x, matches[y].first, y, matches.size)
     prove rules.meeting(a, b, size) == rules.left_when_meeting(x, y, matches.size)
-    prove matches[x].first.rank() <= one.rank() and matches[y].first.rank() <= other.rank()
   }
 }

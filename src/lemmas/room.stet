@@ -17,9 +17,9 @@ proof fn some_group_is_open(groups: [List<Player>], bye_count: Int, crowded: Int
   places_add_up(groups, bye_count)
   if every group in groups { group.size >= capacity(group, bye_count) } {
     prove every group in groups { places_taken(group, bye_count) >= 2 }
-    prove groups.without(crowded).sum(group => places_taken(group, bye_count))
-      >= 2 * groups.size - 2
     prove places_taken(groups[crowded], bye_count) > 2
+
+    // That would be more places than the bracket has.
     prove groups.sum(group => places_taken(group, bye_count)) > 2 * groups.size
   }
 }
@@ -54,14 +54,6 @@ proof fn weakest_moves_freely(
 
   mover = before[from][before[from].size - 1]
   prove mover.rank() > before.size by { only_leaders_are_spread(before) }
-  permutation_has_same_items(after[to], before[to] + [mover])
-  prove every i, group in after {
-    every player in group { player == mover or before[i].has(player) }
-  }
-
-  prove every i, group in before {
-    every player in group { player == mover or after[i].has(player) }
-  }
 
   prove every a in 0..after.size {
     every b in 0..after.size { rules.meeting(a, b, after.size) <= 2 * after.size }

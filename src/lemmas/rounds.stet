@@ -17,8 +17,6 @@ pub proof fn powers_are_far_apart(low: Int, high: Int) {
   decreases low
 
   if low == 1 { return }
-  half_is_power(low)
-  half_is_power(high)
   powers_are_far_apart(low / 2, high / 2)
 }
 
@@ -32,7 +30,6 @@ pub proof fn meeting_is_a_round(a: Int, b: Int, line_count: Int) {
   claim left_when_meeting(a, b, line_count).is_power_of_two()
   decreases line_count
 
-  half_is_power(line_count)
   if a / 2 == b / 2 or line_count <= 2 { return }
   meeting_is_a_round(a / 2, b / 2, line_count / 2)
 }
@@ -51,7 +48,6 @@ pub proof fn no_round_is_between(a: Int, b: Int, match_count: Int, top: Int) {
   claim meeting(a, b, match_count) <= 2 * top or meeting(a, b, match_count) >= 4 * top
   claim meeting(a, b, match_count) <= 2 * match_count
 
-  double_is_power(top)
   if a == b { double_is_power(match_count) } else { meeting_is_a_round(a, b, match_count) }
   if meeting(a, b, match_count) > 2 * top {
     powers_are_far_apart(2 * top, meeting(a, b, match_count))
@@ -66,22 +62,8 @@ pub proof fn sections_nest(a: Int, b: Int, c: Int, match_count: Int) {
   claim meeting(a, b, match_count) == meeting(b, a, match_count)
   decreases match_count
 
-  meeting_is_mutual(a, b, match_count)
   if match_count == 1 { return }
-  half_is_power(match_count)
   sections_nest(a / 2, b / 2, c / 2, match_count / 2)
-  halving_keeps_meeting(a, b, match_count)
-  halving_keeps_meeting(c, a, match_count)
-  halving_keeps_meeting(b, c, match_count)
-}
-
-proof fn halving_keeps_meeting(a: Int, b: Int, match_count: Int) {
-  require 2 <= match_count <= 1 << 56, match_count.is_power_of_two()
-  require 0 <= a < match_count, 0 <= b < match_count
-  claim meeting(a / 2, b / 2, match_count / 2) == min(meeting(a, b, match_count), match_count)
-
-  half_is_power(match_count)
-  meeting_is_a_round(a, b, match_count)
 }
 
 // With the bracket cut into equal sections, places in the same one meet before each has a winner.
@@ -96,15 +78,11 @@ pub proof fn sections_tell_meeting(a: Int, b: Int, section_count: Int, match_cou
   decreases match_count
 
   if section_count == match_count {
-    prove match_count / section_count == 1
     if a != b { meeting_is_a_round(a, b, match_count) }
     return
   }
 
-  half_is_power(match_count)
-  powers_are_far_apart(section_count, match_count)
   sections_tell_meeting(a / 2, b / 2, section_count, match_count / 2)
-  halving_keeps_meeting(a, b, match_count)
   half = match_count / 2 / section_count
   prove match_count / section_count == 2 * half
   prove a / (2 * half) == a / 2 / half and b / (2 * half) == b / 2 / half

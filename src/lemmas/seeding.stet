@@ -18,12 +18,9 @@ pub proof fn top_is_full(field: [Player], top: Int) {
   claim top_count(field, top) == min(top, seed_count(field))
   decreases top
 
-  prove top_count(field, top) <= seed_count(field)
-
   if top == 0 { return }
   top_is_full(field, top - 1)
   top_grows_by_holders(field, top)
-  if top <= seed_count(field) { prove holder_count(field, top) == 1 }
 }
 
 pub proof fn no_seed_is_past_the_count(field: [Player]) {
@@ -34,12 +31,6 @@ pub proof fn no_seed_is_past_the_count(field: [Player]) {
 
   top = seed_count(field)
   top_is_full(field, top)
-  others_are_below_the_top(field, top)
-}
-
-proof fn others_are_below_the_top(field: [Player], top: Int) {
-  claim seed_count(field)
-    == top_count(field, top) + field.count(player => player.seed is some(seed) and seed > top)
 }
 
 pub proof fn order_is_ignored(a: [Player], b: [Player]) {
@@ -50,9 +41,6 @@ pub proof fn order_is_ignored(a: [Player], b: [Player]) {
 pub proof fn only_seeds_matter(a: [Player], b: [Player]) {
   require a.size == b.size, every at, player in a { player.seed == b[at].seed }
   claim counts_up(a) == counts_up(b)
-
-  prove seed_count(a) == seed_count(b)
-  prove every seed in 1..=seed_count(a) { holder_count(a, seed) == holder_count(b, seed) }
 }
 
 proof fn sorted_seeds_tell(field: [Player], seeds: [Seed]) {
@@ -90,7 +78,6 @@ proof fn seeds_stand_for_players(field: [Player], seeds: [Seed], top: Int) {
   claim seeds.count(seed => seed <= top) == top_count(field, top)
 
   unsorted_seeds_stand_for_players(field, top)
-  permutation_size(seeds, field.filter_map(player => player.seed))
 }
 
 proof fn unsorted_seeds_stand_for_players(field: [Player], top: Int) {
@@ -113,21 +100,12 @@ pub proof fn count_finds_position<T: Exact>(items: [T], passes: fn(T) -> Bool, a
 
   claim passes(items[at]) == (at < items.count(passes))
 
-  prove items.count(passes) == items[..at].count(passes) + items[at..].count(passes)
-
-  if passes(items[at]) {
-    prove items[..at].count(passes) == at
-    prove items[at..].count(passes) > 0
-  } else {
-    prove items[at..].count(passes) == 0
-  }
+  if passes(items[at]) { prove items[..at].count(passes) == at }
 }
 
 proof fn count_of_prefix<T: Exact>(items: [T], passes: fn(T) -> Bool, size: Int) {
   require 0 <= size <= items.size, every at, item in items { passes(item) == (at < size) }
   claim items.count(passes) == size
-
-  prove items[..size].count(passes) == size and items[size..].count(passes) == 0
 }
 
 // When the lower seeds move up, they fill the leaver's gap.
@@ -138,8 +116,6 @@ pub proof fn withdrawal_keeps_count(leaver: Player, field: [Player]) {
 
   left = players.left_after(leaver, field)
   holders_move_up(leaver, field, 1)
-  prove field.has(leaver)
-  no_seed_is_past_the_count(field)
   prove every seed in 1..=seed_count(left) { holder_count(left, seed) == 1 } by {
     holders_move_up(leaver, field, seed)
   }

@@ -20,10 +20,8 @@ proof fn still_bracket_is_settled(
 
   still_bracket_has_everyone(still, leaver, matches)
   field = bracket.everyone_in(still)
-  permutation_size(field, everyone_in(groups))
   seeding.order_is_ignored(field, everyone_in(groups))
   bracket.each_match_played_adds_one(still)
-  prove still.size < field.size <= 2 * still.size
   if still.size < groups.size { rules.powers_are_far_apart(still.size, groups.size) }
   if still.size > groups.size { rules.powers_are_far_apart(groups.size, still.size) }
   prove still.size == groups.size and merged_in(still, matches) == merged
@@ -31,8 +29,6 @@ proof fn still_bracket_is_settled(
     group.size == still[at].players().size and every player in group { still[at].has(player) }
   } by {
     prove is_permutation(group, still[at].players())
-    permutation_size(group, still[at].players())
-    permutation_has_same_items(group, still[at].players())
   }
 
   prove every a, group in groups {
@@ -43,10 +39,6 @@ proof fn still_bracket_is_settled(
         }
       }
     }
-  } by {
-    neighbors_by_match(still, a, 1)
-    neighbors_by_match(still, b, 1)
-    neighbors_were_spread(still, 1, still.size, higher, a, lower, b)
   }
 
   prove every at, group in groups {
@@ -70,8 +62,6 @@ proof fn still_bracket_has_everyone(still: [Match], leaver: Player, matches: [Ma
   )
 
   first_matches_have_everyone(still, leaver, matches, still.size)
-  prove still[..still.size] == still
-    and matches[..still.size * merged_in(still, matches)] == matches
 }
 
 proof fn first_matches_have_everyone(still: [Match], leaver: Player, matches: [Match], end: Int) {
@@ -161,11 +151,8 @@ pub proof fn still_brackets_clash_alike(
 
   still_bracket_has_everyone(one, leaver, matches)
   still_bracket_has_everyone(other, leaver, matches)
-  permutation_size(bracket.everyone_in(one), bracket.everyone_in(other))
   bracket.each_match_played_adds_one(one)
   bracket.each_match_played_adds_one(other)
-  prove one.size < bracket.everyone_in(one).size <= 2 * one.size
-  prove other.size < bracket.everyone_in(other).size <= 2 * other.size
   prove one.size == other.size
   prove every at, pair in one {
     pair == other[at] or (pair.second == other[at].first and other[at].second == pair.first)

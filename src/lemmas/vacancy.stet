@@ -70,11 +70,7 @@ proof fn last_seed_ends_it(groups: [List<Player>], vacancy: Int, rank: Int) {
   } {
     groups_hold_everyone(groups)
     prove seeding.holder_count(everyone_in(groups), rank) == 0
-    prove seeding.seed_count(everyone_in(groups)) < rank
     seeding.no_seed_is_past_the_count(everyone_in(groups))
-    prove every group in groups {
-      every player in group { player.rank() < rank or player.rank() > groups.size }
-    }
   }
 }
 
@@ -123,7 +119,6 @@ proof fn seed_takes_vacancy(
     seeds_are_unique(before)
   }
 
-  permutation_has_same_items(after[vacancy], before[vacancy] + [before[place][at]])
   prove every b, group in after {
     every player in group {
       if player.rank() == rank { b == vacancy } else { before[b].has(player) }
@@ -138,15 +133,10 @@ proof fn seed_takes_vacancy(
     rules.sections_nest(a, b, b, after.size)
   }
 
-  promoted = before[place][at]
-  prove before[place].has(promoted) and promoted.rank() == rank
   prove every b, group in after {
     every player in group {
       rules.meeting(place, b, after.size) < 2 * max(rank + 1, rank_beside(player, rank + 1))
     }
-  } by {
-    cases player.rank() == rank
-    cases player.rank() < rank
   }
 
   prove every b, other in after {
@@ -159,8 +149,5 @@ proof fn seed_takes_vacancy(
         }
       }
     }
-  } by {
-    cases lower.rank() == rank
-    cases higher.rank() == rank
   }
 }
