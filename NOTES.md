@@ -11,9 +11,11 @@
   clubmates apart comes first. So a club that fills most of the field may get them all.
 
 ## Rules that must always hold
-1. The same entrants and number always give the same draw, however the list is ordered.
-2. Everyone who entered and hasn't withdrawn is in the bracket exactly once. The bracket is the
-   smallest power of two that holds them, and no match is between two byes.
+1. The same entrants and number always give the same draw, however the list is ordered, and in
+   every later version.
+2. Everyone who entered and hasn't withdrawn is in the bracket exactly once, and nobody who has
+   withdrawn is. The bracket is the smallest power of two that holds them, and no match is between
+   two byes.
 3. Nobody has a bye while a higher seed has to play.
 4. The top two seeds can meet only in the final, the top four no earlier than the semifinals, and
    so on.
