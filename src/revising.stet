@@ -103,7 +103,7 @@ fn move(edit groups: Groups, from: Int, at: Int, to: Int) {
 
 // Only the seeds who have just entered a higher tier, now ranked 2, 4, 8 and so on, can be out of
 // place. Each belongs in the half, quarter or eighth that has the vacancy. One who isn't there
-// already takes the vacancy, and leaves a new one for the next tier.
+// already takes the vacancy, and leaves a new one for the next tier. No group grows past `limit`.
 fn spread_seeds(edit groups: Groups, leaver_rank: Int, leaver_place: Int, limit: ProofOnly<Int>) {
   proved require are_sound(groups) and leaver_rank >= 1
   proved require are_spread_around(groups, leaver_place, leaver_rank)

@@ -66,10 +66,16 @@ proof fn some_match_is_played(groups: [List<Player>]) {
   require have_room(groups)
   claim any group in groups { group.size == 2 }
 
-  groups_count_everyone(groups, _ => true)
-  if every group in groups { group.size <= 1 } {
-    prove groups.sum(group => group.size) <= groups.size
+  some_group_is_shared(groups)
+  if groups.first_where(group => group.size > 1) is some(shared_group) {
+    prove shared_group.size == 2
   }
+}
+
+proof fn some_group_is_shared(groups: [List<Player>]) {
+  claim if every group in groups { group.size <= 1 } { everyone_in(groups).size <= groups.size }
+
+  if groups.size > 0 { some_group_is_shared(groups[..groups.size - 1]) }
 }
 
 // If there's a seed for every bye, no place is left over for anyone else to have one.
