@@ -153,15 +153,15 @@ fn spread_seeds(edit groups: Groups, leaver_rank: Int, leaver_place: Int, limit:
 fn make_room(edit groups: Groups, bye_count: Int) {
   proved require are_sound(groups) and are_spread(groups) and at_most_one_is_empty(groups)
   proved require bye_count == byes_among(groups) and 0 <= bye_count < groups.size
-  proved require every group in groups { group.size <= capacity(group, bye_count) + 1 }
+  proved require every group in groups { group.size <= room_in(group, bye_count) + 1 }
   claim are_regrouped(groups, old groups) and are_spread(groups) and at_most_one_is_empty(groups)
-  claim every group in groups { group.size <= capacity(group, bye_count) }
+  claim every group in groups { group.size <= room_in(group, bye_count) }
   claim if have_room(old groups) { groups == old groups }
 
   for at in 0..groups.size {
     invariant are_regrouped(groups, old groups) and are_spread(groups)
     invariant at_most_one_is_empty(groups)
-    invariant every i, group in groups { group.size <= capacity(group, bye_count) + Int(i >= at) }
+    invariant every i, group in groups { group.size <= room_in(group, bye_count) + Int(i >= at) }
     invariant if have_room(old groups) { groups == old groups }
 
     if groups[at].size <= capacity(groups[at], bye_count) { continue }
@@ -179,6 +179,8 @@ fn make_room(edit groups: Groups, bye_count: Int) {
 }
 
 fn capacity(group: [Player], bye_count: Int) -> Int {
+  claim result == room_in(group, bye_count)
+
   if group.any(player => player.rank() <= bye_count) { 1 } else { 2 }
 }
 

@@ -3,19 +3,23 @@ part of revising
 
 spec fn byes_among(groups: [List<Player>]) -> Int { 2 * groups.size - everyone_in(groups).size }
 
+spec fn room_in(group: [Player], bye_count: Int) -> Int {
+  if any player in group { player.rank() <= bye_count } { 1 } else { 2 }
+}
+
 // No match is too full, so each seed who is due a bye is alone.
 spec fn have_room(groups: [List<Player>]) -> Bool {
   0 <= byes_among(groups) < groups.size
-    and every group in groups { group.size <= capacity(group, byes_among(groups)) }
+    and every group in groups { group.size <= room_in(group, byes_among(groups)) }
 }
 
 proof fn some_group_is_open(groups: [List<Player>], bye_count: Int, crowded: Int) {
   require are_sound(groups), bye_count == byes_among(groups), 0 <= bye_count < groups.size
-  require 0 <= crowded < groups.size, groups[crowded].size > capacity(groups[crowded], bye_count)
-  claim any group in groups { group.size < capacity(group, bye_count) }
+  require 0 <= crowded < groups.size, groups[crowded].size > room_in(groups[crowded], bye_count)
+  claim any group in groups { group.size < room_in(group, bye_count) }
 
   places_add_up(groups, bye_count)
-  if every group in groups { group.size >= capacity(group, bye_count) } {
+  if every group in groups { group.size >= room_in(group, bye_count) } {
     prove every group in groups { places_taken(group, bye_count) >= 2 }
     prove places_taken(groups[crowded], bye_count) > 2
 
@@ -50,7 +54,7 @@ proof fn weakest_moves_freely(
   require 0 <= from < before.size, before[from].size >= 2
   require is_move(after, before, from, before[from].size - 1, to)
   claim are_spread(after)
-  claim every i, group in after { capacity(group, bye_count) == capacity(before[i], bye_count) }
+  claim every i, group in after { room_in(group, bye_count) == room_in(before[i], bye_count) }
 
   mover = before[from][before[from].size - 1]
   prove mover.rank() > before.size by { only_leaders_are_spread(before) }
@@ -127,7 +131,7 @@ proof fn groups_make_a_bracket(groups: [List<Player>], matches: [Match]) {
   prove every at, pair in matches {
     if pair.second is some(second) { pair.first.rank() > bye_count and second.rank() > bye_count }
   } by {
-    prove capacity(groups[at], bye_count) == 2
+    prove room_in(groups[at], bye_count) == 2
   }
 
   if seeding.seed_count(everyone_in(groups)) >= bye_count {
