@@ -62,3 +62,8 @@ test "a damaged list is read or refused, without a panic" (position: u16, byte: 
   entrants = read(file) catch _ { return }
   expect entrants.size >= 2
 }
+
+test "ditto marks don't swallow the entrant between them" {
+  rows = each("Bo,\",,\nCy,\",,", "Bo,East,,\"\nCy,West,,\"")
+  expect read("name,club,seed,fee\nAl,North,,paid\n{rows}\nDi,South,,\n") fails ListError(_)
+}
