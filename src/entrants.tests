@@ -67,3 +67,30 @@ test "ditto marks don't swallow the entrant between them" {
   rows = each("Bo,\",,\nCy,\",,", "Bo,East,,\"\nCy,West,,\"")
   expect read("name,club,seed,fee\nAl,North,,paid\n{rows}\nDi,South,,\n") fails ListError(_)
 }
+
+test "wherever two quote marks stray into a list, it's refused or has every entrant" {
+  rows = each(
+    "name~club~seed~fee\nAl~N~1~y\nBo~~~\n\nCy~S~~y\nDi~~~\n",
+    "fee~seed~club~name\n~~N~Al\n~~~\ny~~~Bo\n~1~~Cy\n~~S~Di",
+  )
+  list = rows.replace("~", each(",", ";", "\t", "|")).replace("\n", each("\n", "\r\n"))
+  for close in 0..=list.size {
+    for open in 0..=close {
+      entrants = read([list[..open], list[open..close], list[close..]].join("\"")) catch _ {
+        continue
+      }
+
+      expect entrants.size == 4
+    }
+  }
+}
+
+test "a cell may be wrapped over several lines" {
+  wrapped = [
+    "\"Home\naddress\",name,club,seed,note",
+    "\"1 High St,\nAyr,\nKA7,\nUK\",\"Ames,\nAl\",\"North\nEnd\",1,",
+    ",\"Bo\n\",,,\"Paid.\nLate, on Friday\"",
+  ]
+  expect read(wrapped.join("\n"))
+    == [Player { name: "Ames, Al", club: "North End", seed: 1 }, Player { name: "Bo" }]
+}
