@@ -8,6 +8,7 @@ import ./seeding
 pub type ListError =
   | not_utf8
   | missing_column(Text)
+  | rows_in_quotes(line: Int)
   | bad_name(line: Int)
   | bad_club(line: Int)
   | bad_seed(line: Int)
@@ -21,6 +22,7 @@ pub fn ListError.message(self) -> Text {
     :not_utf8 => "the list isn't UTF-8 text"
     :missing_column(column) =>
       "the first line must name a column \"{column}\", as in name,club,seed"
+    :rows_in_quotes(line) => "line {line}: a quote mark isn't closed until a later row"
     :bad_name(line) => "line {line}: the name is blank or has a control character"
     :bad_club(line) => "line {line}: the club has a control character"
     :bad_seed(line) => "line {line}: a seed must be blank, or a whole number from 1 up"
@@ -36,11 +38,12 @@ pub fn read(file: [u8]) -> List<Player> {
   claim if succeeds { rules.can_be_drawn(result) }
 
   text = file.utf8() else fail ListError.not_utf8
-  var rows = csv.reader(text, separator_of(text))
-  columns = read_header(edit rows)
+  separator = separator_of(text)
+  var rows = csv.reader(text, separator)
+  columns = read_header(edit rows, separator)
 
   var entrants = List<Player>(), name_lines = Map<Text, Int>(), seed_lines = Map<Int, Int>()
-  while next_filled_row(edit rows) {
+  while next_filled_row(edit rows, separator) {
     invariant names.are_distinct(entrants, [])
     invariant every entrant in entrants { name_lines.has(players.key(entrant.name)) }
     invariant seeding.seed_count(entrants) == seed_lines.size
@@ -76,15 +79,15 @@ fn separator_of(text: Str) -> csv.Separator {
   candidates: [csv.Separator; 4] = [',', ';', '\t', '|']
   for separator in candidates {
     var rows = csv.reader(text, separator)
-    _ = read_header(edit rows) catch _ { continue }
+    _ = read_header(edit rows, separator) catch _ { continue }
     return separator
   }
 
   csv.guess_separator(text)
 }
 
-fn read_header(edit rows: csv.Reader) -> Columns {
-  if not next_filled_row(edit rows) { fail ListError.missing_column("name") }
+fn read_header(edit rows: csv.Reader, separator: csv.Separator) -> Columns {
+  if not next_filled_row(edit rows, separator) { fail ListError.missing_column("name") }
   headings = rows.row.map(heading => players.key(heading))
   Columns {
     name: find_column(headings, "name", rows.line),
@@ -103,9 +106,23 @@ fn find_column(headings: [Text], column: Str, line: Size) -> Int {
 }
 
 // Skips the rows that look blank, however many cells they have. Returns false at the end.
-fn next_filled_row(edit rows: csv.Reader) -> Bool {
+fn next_filled_row(edit rows: csv.Reader, separator: csv.Separator) -> Bool {
   while rows.next() {
+    if is_several_rows(rows.row, separator) { fail ListError.rows_in_quotes(rows.line) }
     if not rows.row.all(cell => players.key(cell).is_empty()) { return true }
+  }
+
+  false
+}
+
+// CSV takes all that's between two stray quotes, such as ditto marks, for one cell. Unlike a cell
+// that's just wrapped, it has several lines that would each be a whole row without the quotes.
+fn is_several_rows(row: [Text], separator: csv.Separator) -> Bool {
+  for column, cell in row {
+    if not cell.has('\n') { continue }
+    mark = "{Char(separator)}"
+    unquoted = mark.repeat(column) + cell + mark.repeat(row.size - 1 - column)
+    if unquoted.lines().count(line => line.count(mark) == row.size - 1) > 1 { return true }
   }
 
   false

@@ -65,7 +65,9 @@ test "a damaged list is read or refused, without a panic" (position: u16, byte: 
 
 test "ditto marks don't swallow the entrant between them" {
   rows = each("Bo,\",,\nCy,\",,", "Bo,East,,\"\nCy,West,,\"")
-  expect read("name,club,seed,fee\nAl,North,,paid\n{rows}\nDi,South,,\n") fails ListError(_)
+  expect read(
+    "name,club,seed,fee\nAl,North,,paid\n{rows}\nDi,South,,\n"
+  ) fails ListError.rows_in_quotes(3)
 }
 
 test "wherever two quote marks stray into a list, it's refused or has every entrant" {
