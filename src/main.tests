@@ -142,6 +142,16 @@ test "an edited draw can't have a player both in it and withdrawn" with scenario
   })
 }
 
+test "in an edited draw, a blank club is no club, and a blank name is refused" with scenarios {
+  with_tool(() => {
+    write_file("d.json", edited_draw([("Al", " "), ("Bo", " ")]))
+    expect run_command("show d.json").stdout.ends_with("\nNo clubmates meet in the first round.\n")
+
+    write_file("d.json", edited_draw([("Al", "X"), (" ", "Y")]))
+    expect run_command("show d.json") == failure(1, "d.json isn't a valid draw: a name is blank")
+  })
+}
+
 test "a draw is saved whole or not at all" with scenarios {
   with_tool(() => check_all_or_nothing(make_six, reads: ["show d.json"]))
 }
