@@ -6,7 +6,15 @@ import ./players { Name, Player }
 import ./seeding
 
 pub spec fn are_clear(field: [Player], withdrawn: [Name]) -> Bool {
-  are_distinct(field, withdrawn) and clubs_have_one_spelling(field)
+  are_distinct(field, withdrawn)
+    and clubs_have_one_spelling(field)
+    and none_is_blank(field, withdrawn)
+}
+
+// A blank can't pass for a player or a club.
+pub spec fn none_is_blank(field: [Player], withdrawn: [Name]) -> Bool {
+  field.all(player => not players.is_blank(player.name) and not player.has_blank_club())
+    and withdrawn.all(name => not players.is_blank(name))
 }
 
 // No name could be mistaken for another, whether its player is in the field or has withdrawn.

@@ -19,6 +19,8 @@ pub fn Player.rank(self) -> Int {
 
 pub fn Player.is_in(self, club: Str) -> Bool { @club is some(own) and own == club }
 
+pub fn Player.has_blank_club(self) -> Bool { @club is some(club) and is_blank(club) }
+
 // The seeds below the leaver move up one.
 pub fn Player.after_withdrawal_of(self, leaver: Player) -> Player {
   claim result.name == @name and result.club == @club
@@ -59,3 +61,6 @@ pub fn key(name: Str) -> Text {
 
 expect key(" ZOË  Lee") == key("zoe\u{308} Lee\u{200b}")
 expect key("Zoe Lee") != key("Zoë Lee")
+
+// There's nothing in the text but spaces and invisible characters.
+pub fn is_blank(text: Str) -> Bool { key(text).is_empty() }
