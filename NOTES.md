@@ -46,4 +46,5 @@
 - Neither of the last two players can withdraw, and a withdrawal can't be undone. To go back, make
   the draw again in a new file, and repeat the other withdrawals.
 - A saved draw that was edited is accepted if it keeps the rules. It isn't compared with its number.
-  Its clubs are matched as a list's are, and no name may be in it twice, even among the withdrawn.
+  Its clubs are matched as a list's are, so one that's all spaces is no club. No name may be blank,
+  or be in it twice, even among the withdrawn.

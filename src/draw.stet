@@ -105,8 +105,8 @@ pub fn restore(number: Int, take withdrawn: List<Name>, take matches: List<Match
   }
 
   var found = rules.flaw(matches, withdrawn)
-  if found is not none and not names.check_spellings(bracket.players_in(matches)) {
-    unify_spellings(edit matches)
+  if found is not none and has_retyped_clubs(matches) {
+    standardize_clubs(edit matches)
     found = rules.flaw(matches, withdrawn)
   }
 
@@ -114,10 +114,18 @@ pub fn restore(number: Int, take withdrawn: List<Name>, take matches: List<Match
   Draw { number, withdrawn, matches }
 }
 
-// Spells each club as it would be if these players had been read from a list.
-fn unify_spellings(edit matches: List<Match>) {
+fn has_retyped_clubs(matches: [Match]) -> Bool {
+  everyone = bracket.players_in(matches)
+  not names.check_spellings(everyone) or everyone.any(player => player.has_blank_club())
+}
+
+// Gives each player the club that they'd have if they had been read from a list.
+fn standardize_clubs(edit matches: List<Match>) {
   field = names.standardized(bracket.players_in(matches))
-  club_of = Map.of(field, player => (player.name, player.club))
+  club_of = Map.of(field, player => {
+    (player.name, if player.has_blank_club() { none } else { player.club })
+  })
+
   for edit pair in matches {
     pair.first.club = club_of[pair.first.name]
     if edit pair.second is some(second) { second.club = club_of[second.name] }

@@ -44,7 +44,7 @@ pub fn read(file: [u8]) -> List<Player> {
 
   var entrants = List<Player>(), name_lines = Map<Text, Int>(), seed_lines = Map<Int, Int>()
   while next_filled_row(edit rows, separator) {
-    invariant names.are_distinct(entrants, [])
+    invariant names.are_distinct(entrants, []) and names.none_is_blank(entrants, [])
     invariant every entrant in entrants { name_lines.has(players.key(entrant.name)) }
     invariant seeding.seed_count(entrants) == seed_lines.size
     invariant every seed: Int {
@@ -109,7 +109,7 @@ fn find_column(headings: [Text], column: Str, line: Size) -> Int {
 fn next_filled_row(edit rows: csv.Reader, separator: csv.Separator) -> Bool {
   while rows.next() {
     if is_several_rows(rows.row, separator) { fail ListError.rows_in_quotes(rows.line) }
-    if not rows.row.all(cell => players.key(cell).is_empty()) { return true }
+    if not rows.row.all(cell => players.is_blank(cell)) { return true }
   }
 
   false
@@ -129,6 +129,8 @@ fn is_several_rows(row: [Text], separator: csv.Separator) -> Bool {
 }
 
 fn read_player(row: [Text], columns: Columns, line: Size) -> Player {
+  claim if succeeds { names.has_no_blank(result) }
+
   if row.size != columns.count { fail csv.ParseError { line, kind: :wrong_cell_count } }
   name = filled(row[columns.name]) else fail ListError.bad_name(line)
   var player = Player { name: Name.of(name) else fail ListError.bad_name(line) }
@@ -146,5 +148,8 @@ fn read_player(row: [Text], columns: Columns, line: Size) -> Player {
 
 // Returns none if the cell looks blank.
 fn filled(cell: Str) -> Text? {
-  if players.key(cell).is_empty() { none } else { players.tidy(cell) }
+  claim if result is some(found) { not players.key(found).is_empty() }
+
+  text = players.tidy(cell)
+  if players.is_blank(text) { none } else { text }
 }

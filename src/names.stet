@@ -13,6 +13,18 @@ pub spec fn are_clear(field: [Player], withdrawn: [Name]) -> Bool {
 
 // A blank can't pass for a player or a club.
 pub spec fn none_is_blank(field: [Player], withdrawn: [Name]) -> Bool {
+  (every player in field { has_no_blank(player) })
+    and every name in withdrawn { not players.key(name).is_empty() }
+}
+
+pub spec fn has_no_blank(player: Player) -> Bool {
+  not players.key(player.name).is_empty()
+    and if player.club is some(club) { not players.key(club).is_empty() }
+}
+
+pub fn check_blanks(field: [Player], withdrawn: [Name]) -> Bool {
+  claim result == none_is_blank(field, withdrawn)
+
   field.all(player => not players.is_blank(player.name) and not player.has_blank_club())
     and withdrawn.all(name => not players.is_blank(name))
 }
@@ -71,6 +83,7 @@ pub fn check_spellings(field: [Player]) -> Bool {
 pub fn standardized(field: [Player]) -> List<Player> {
   claim result.size == field.size and clubs_have_one_spelling(result)
   claim if are_distinct(field, []) { are_distinct(result, []) }
+  claim if none_is_blank(field, []) { none_is_blank(result, []) }
   claim if seeding.counts_up(field) { seeding.counts_up(result) }
 
   var by_name = field.map(player => (players.key(player.name), player))

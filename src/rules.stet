@@ -75,6 +75,7 @@ pub table Flaw    | message: Str {
   avoidable_clash | "clubmates meet who could be kept apart"
   upside_down     | "a match lists its lower seed first"
   misnumbered     | "the seeds don't count up from 1"
+  blank_name      | "a name is blank"
   repeated_name   | "a name is in it twice"
   two_spellings   | "a club is spelled in two ways"
 }
@@ -111,6 +112,7 @@ pub fn flaw(matches: [Match], withdrawn: [Name] = []) -> Flaw? {
 
   everyone = bracket.players_in(matches)
   if not seeding.check(everyone) { return :misnumbered }
+  if not names.check_blanks(everyone, withdrawn) { return :blank_name }
   if not names.check_distinct(everyone, withdrawn) { return :repeated_name }
   if not names.check_spellings(everyone) { return :two_spellings }
   none

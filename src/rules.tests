@@ -23,6 +23,7 @@ test "each kind of flaw is found" {
   expect flaw(laid_out("--", 0, [(1, 1)])) == :repeated_name
   expect flaw(laid_out("--", 0, [(1, 2)]), ["p002"]) == :repeated_name
   expect flaw(laid_out("--", 0, [(1, 2)]), ["Al", "AL"]) == :repeated_name
+  expect flaw(laid_out("--", 0, [(1, 2)]), ["\u{200b}"]) == :blank_name
   expect flaw(laid_out("aA", 0, [(1, 2)])) == :two_spellings
 }
 
