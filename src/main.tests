@@ -206,3 +206,12 @@ test "a withdrawal and another command at once act as if they took turns" with s
     check_concurrent("withdraw d.json 'Ann Lee'", other)
   })
 }
+
+test "an entrant whose name is (bye) isn't printed as a bye" with scenarios {
+  with_tool(() => {
+    write_file("padded.csv", "name,club,seed\nAl,,1\nBo,,2\nCy,,\n(bye),,\n")
+    printout = run_command("make padded.csv -n 1").stdout
+    expect printout.starts_with("Draw number 1: 4 players, 2 seeds, 0 byes\n")
+    expect not printout.contains(" (bye) ─")
+  })
+}
