@@ -209,3 +209,21 @@ test "the printed lines lead each player through the rounds, in any size of brac
   expect_summary(printout, size)
   expect_clashes(printout)
 }
+
+test "no line of a bracket can be read in two ways" {
+  pieces = ["", "Al", "(bye)", "[1] ", " (X)", "\""]
+  var meanings = Map<Text, Player?>()
+  meanings["(bye)"] = none
+  for name in pieces.flat_map(a => pieces.flat_map(b => pieces[1..].map(c => "{a}{b}{c}"))) {
+    for player in [
+      Player { name },
+      Player { name, club: "X" },
+      Player { name, seed: 1 },
+      Player { name, club: "X", seed: 1 },
+    ] {
+      line = line_labels([Match { first: player }])[0]
+      if not meanings.has(line) { meanings[line] = player }
+      expect meanings[line] == player
+    }
+  }
+}
