@@ -28,6 +28,8 @@
 ## Other rules that a user would notice
 - Names and clubs match whatever their case, spacing or invisible characters. Accents count.
 - A club is printed as its alphabetically first member spelled it.
+- A name with ( or [ in it is quoted in the bracket, so it can't pass for a bye, a seed or a club.
+  An entrant named "Bye" is a player like any other.
 - Two entrants can't share a name, even in different clubs, since a withdrawal goes by name.
 - The list needs each of the three columns once, in any order, and every row needs a cell for each
   heading. Other columns are ignored, and so are rows that look blank, even above the headings.

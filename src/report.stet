@@ -141,7 +141,15 @@ fn line_labels(matches: [Match]) -> List<Text> {
 fn label(player: Player) -> Text {
   seed = if player.seed is some(rank) { "[{rank}] " } else { "" }
   club = if player.club is some(name) { " ({name})" } else { "" }
-  "{seed}{player.name}{club}"
+
+  // The quotes keep a name from passing for a bye, a seed or a club.
+  name = if player.name.has('(') or player.name.has('[') {
+    "\"{player.name}\""
+  } else {
+    "{player.name}"
+  }
+
+  "{seed}{name}{club}"
 }
 
 fn round_name(players_left: Int) -> Text {
