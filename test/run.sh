@@ -30,3 +30,6 @@ test "$(head -n 1 shown)" = "Draw number 7: 39,999 players, 63 seeds, 25,537 bye
 # These came from the first version, and a published draw must never change.
 test "$(cksum < first)" = "3453225018 19780438"
 test "$(cksum < revised)" = "731850328 19780885"
+
+rounds=$(sed -n 3p first | wc -w)
+test "$rounds" -eq 16
