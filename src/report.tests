@@ -227,3 +227,9 @@ test "no line of a bracket can be read in two ways" {
     }
   }
 }
+
+test "every round has a name of its own, which leaves a space in its column" {
+  names = List.filled_by(56, at => round_name(2 << at))
+  for name in names { expect name.size < round_width }
+  expect Set.of(names).size == names.size
+}
