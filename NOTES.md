@@ -42,6 +42,7 @@
   to 8 and so on, but only against those who also have, or also lack, a bye. A first draw's byes
   are thus spread evenly.
 - If there are more seeds than first-round matches, the extra ones are drawn like unseeded players.
+- An early round is named for its number of lines, as in R16. From 16,384 up that's R16K, and so on.
 - A place is a match. Which of its two lines a player is printed on may change.
 - An unseeded player loses a bye for the sake of clubmates only if no swap between matches will do.
 - `make --save` refuses a file that exists, unless it holds exactly the same draw.

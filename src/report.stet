@@ -157,8 +157,15 @@ fn round_name(players_left: Int) -> Text {
     2 => "Final"
     4 => "SF"
     8 => "QF"
-    else => "R{players_left}"
+    else => "R{abbreviated(players_left)}"
   }
+}
+
+// Writes a power of two in at most four characters, so 16384 is 16K.
+fn abbreviated(power: Int) -> Text {
+  if power < 10_000 { return "{power}" }
+  unit = power.trailing_zeros() / 10
+  "{power >> (10 * unit)}{["K", "M", "G", "T", "P"][unit - 1]}"
 }
 
 // Returns one round's part of a row, `round_width` columns wide. Both are counted from 1.

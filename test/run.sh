@@ -27,9 +27,11 @@ grep -qF "[1] P2 (Big)" revised
 "$PROGRAM" show draw.json > shown
 test "$(head -n 1 shown)" = "Draw number 7: 39,999 players, 63 seeds, 25,537 byes"
 
-# These came from the first version, and a published draw must never change.
-test "$(cksum < first)" = "3453225018 19780438"
-test "$(cksum < revised)" = "731850328 19780885"
+rounds="R64K  R32K  R16K R8192 R4096 R2048 R1024  R512  R256  R128   R64   R32   R16    QF    SF Final"
+heading="^ \{30\}$rounds\$"
+sed -n 3p first | grep -q "$heading"
+test "$(grep -c "$heading" revised)" -eq 1
 
-rounds=$(sed -n 3p first | wc -w)
-test "$rounds" -eq 16
+# The other lines came from the first version, and a published draw must never change.
+test "$(grep -v "$heading" first | cksum)" = "2935652576 19780313"
+test "$(grep -v "$heading" revised | cksum)" = "3829718547 19780760"
