@@ -40,6 +40,12 @@ pub table WithdrawalError | message: Str {
 
 // Finds a player by a name as someone typed it.
 pub fn Draw.player_named(self, name: Str) -> Player {
+  claim succeeds
+    == bracket.everyone_in(@matches).any(player => players.key(player.name) == players.key(name))
+  claim if succeeds {
+    bracket.everyone_in(@matches).has(result) and players.key(result.name) == players.key(name)
+  }
+
   key = players.key(name)
   if @withdrawn.any(gone => players.key(gone) == key) { fail WithdrawalError.already_withdrawn }
   bracket.players_in(@matches).first_where(player => players.key(player.name) == key)
@@ -49,6 +55,7 @@ pub fn Draw.player_named(self, name: Str) -> Player {
 pub fn Draw.without(self, leaver: Player) -> Draw uses nothing {
   require bracket.players_in(@matches).has(leaver)
   claim never panics except ["deep recursion"]
+  claim terminates
   claim fails == (bracket.everyone_in(@matches).count(player => player != leaver) < 2)
   claim if succeeds {
     result.number == @number and result.withdrawn == @withdrawn + [leaver.name]
