@@ -9,6 +9,13 @@
   the page. No unseeded player becomes a seed, since the list doesn't rank them.
 - **Who gets the byes that are left when every seed has one?** They go by lot, except that keeping
   clubmates apart comes first. So a club that fills most of the field may get them all.
+- **Should more spellings of a club match?** St Mary's and St Mary’s (a curly apostrophe) are two
+  clubs, as are the Turkish Işık and IŞIK, so their members may meet with no clash reported.
+  Matching them would change the draws that such lists have already given, against rule 1. A
+  warning wouldn't.
+- **Must a withdrawal move the fewest players possible?** It sometimes moves more. For one thing,
+  clubmates are always parted by a swap, even if moving one of them to face someone with a bye would
+  do. Moving fewer would change revised draws that are already published.
 
 ## Rules that must always hold
 1. The same entrants and number always give the same draw, however the list is ordered, and in
@@ -26,7 +33,8 @@
 7. A saved draw is never lost, half written or replaced by a different draw.
 
 ## Other rules that a user would notice
-- Names and clubs match whatever their case, spacing or invisible characters. Accents count.
+- Names and clubs match whatever their case, spacing or invisible characters. Accents and
+  punctuation count, and the Turkish ı and İ don't match I or i.
 - A club is printed as its alphabetically first member spelled it.
 - A name with ( or [ in it is quoted in the bracket, so it can't pass for a bye, a seed or a club.
   An entrant named "Bye" is a player like any other.
