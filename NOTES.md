@@ -1,25 +1,11 @@
 # Notes
 
 ## Open questions about the spec
-- **Is a revised draw the same as a fresh draw of the remaining players?** No, since that would move
-  almost everyone. "The same entrants and number" is taken to cover the first draw, and a revised
-  draw is reproduced by repeating the same withdrawals in the same order.
-- **Does "those below move up" mean in rank, or in the bracket too?** Every lower seed moves up one
-  rank, but changes match only if the rules need it. So the new top seed may not be at the top of
-  the page. No unseeded player becomes a seed, since the list doesn't rank them.
-- **Who gets the byes that are left when every seed has one?** They go by lot, except that keeping
-  clubmates apart comes first. So a club that fills most of the field may get them all.
-- **Should more spellings of a club match?** St Mary's and St Mary’s (a curly apostrophe) are two
-  clubs, as are the Turkish Işık and IŞIK, so their members may meet with no clash reported.
-  Matching them would change the draws that such lists have already given, against rule 1. A
-  warning wouldn't.
-- **Must a withdrawal move the fewest players possible?** It sometimes moves more. For one thing,
-  clubmates are always parted by a swap, even if moving one of them to face someone with a bye would
-  do. Moving fewer would change revised draws that are already published.
+None.
 
 ## Rules that must always hold
-1. The same entrants and number always give the same draw, however the list is ordered, and in
-   every later version.
+1. The same entrants, number and run of withdrawals always give the same draw, however the list is
+   ordered, and in every later version.
 2. Everyone who entered and hasn't withdrawn is in the bracket exactly once, and nobody who has
    withdrawn is. The bracket is the smallest power of two that holds them, and no match is between
    two byes.
@@ -34,7 +20,8 @@
 
 ## Other rules that a user would notice
 - Names and clubs match whatever their case, spacing or invisible characters. Accents and
-  punctuation count, and the Turkish ı and İ don't match I or i.
+  punctuation count, and the Turkish ı and İ don't match I or i. No more spellings may ever match,
+  since that would change published draws.
 - A club is printed as its alphabetically first member spelled it.
 - A name with ( or [ in it is quoted in the bracket, so it can't pass for a bye, a seed or a club.
   An entrant named "Bye" is a player like any other.
@@ -49,8 +36,15 @@
 - Seeds 1 and 2 start at the top and the bottom. Seeds 3 and 4 draw lots for their places, as do 5
   to 8 and so on, but only against those who also have, or also lack, a bye. A first draw's byes
   are thus spread evenly.
+- The byes that are left when every seed has one go by lot, after clubmates are parted. So a club
+  that fills most of the field may get them all.
 - If there are more seeds than first-round matches, the extra ones are drawn like unseeded players.
 - An early round is named for its number of lines, as in R16. From 16,384 up that's R16K, and so on.
+- A revised draw isn't a fresh draw of those who are left. To reproduce it, repeat the same
+  withdrawals in the same order.
+- Seeds move up in rank, and change match only if they must. So the new top seed may not be at the
+  top of the page. No unseeded player becomes a seed.
+- A withdrawal needn't move the fewest players possible.
 - A place is a match. Which of its two lines a player is printed on may change.
 - An unseeded player loses a bye for the sake of clubmates only if no swap between matches will do.
 - `make --save` refuses a file that exists, unless it holds exactly the same draw.
