@@ -1,5 +1,5 @@
 // A draw that was published has to come out the same from every later version. All the results here
-// came from the first version, so if one of these tests fails, mend the code and not the result.
+// came from earlier versions, so if one of these tests fails, mend the code and not the result.
 import codec
 import random
 import sha256
@@ -7,6 +7,7 @@ import server/scenarios { CommandResult, read_file, run_command, write_file }
 import ./draw
 import ./main
 import ./model
+import ./players
 import ./report
 
 // This field has 11 seeds and 5 byes, and half of it is from one club.
@@ -67,4 +68,49 @@ test digest_of_draws {
   35  => "3bdd44518a6d4914"
   60  => "64c6c1a5d9f60f76"
   131 => "97e00ef1260c6a95"
+}
+
+fn printout_for(list: Str, number: Int) -> Text {
+  var printout = ""
+  scenarios.run(main.main, autostart: false, files: [("list.csv", list)], () => {
+    made = run_command("make list.csv --number {number}")
+    expect made.exit_code == 0
+    printout = made.stdout
+  })
+
+  printout
+}
+
+const marks_drawn: Str = embed "../test/published/marks.out"
+const izmir_drawn: Str = embed "../test/published/izmir.out"
+
+test "apostrophes and full stops count in the order of the entrants" with scenarios {
+  list = "name,club,seed\nO'Neill,,\nOakes,,\nJ. Smith,,\nJ Young,,\nD’Arcy,,\nDunn,,\n"
+  expect printout_for(list, 3) == marks_drawn
+}
+
+test "Işık and IŞIK are drawn as two clubs" with scenarios {
+  list = "name,club,seed\nAli,Işık,\nBora,IŞIK,\nCan,Ege,\nDeniz,Yalı,\n"
+  expect printout_for(list, 1) == izmir_drawn
+}
+
+// Keys put the entrants in order and say who are clubmates, so a new key for any character would
+// change some draw. Returns a digest of how each character in one of Unicode's planes is read, at
+// the start, middle and end of a name.
+fn digest_of_keys(plane: u32) -> Text {
+  var hash = sha256.Sha256.new()
+  for code in plane * 0x10000..(plane + 1) * 0x10000 {
+    if Char.of(code) is some(c) { hash.add("{players.key("{c}a{c}b{c}")}\n") }
+  }
+
+  codec.hex(hash.digest()[..8])
+}
+
+// The other planes are empty, or for private use.
+test digest_of_keys {
+  0  => "accae8050112eb5d"
+  1  => "790b2e54f03b17b3"
+  2  => "b56dc8eaccb75c92"
+  3  => "4bc5516e12759ec9"
+  14 => "ed6b6a3dd0c6532b"
 }
