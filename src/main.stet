@@ -29,6 +29,8 @@ Make is cli.Cli { number as "-n --number N", save as "-s --save DRAW" }
 data Refusal { message: Text }
 
 fn make(list: cli.File, options: Make) -> Text {
+  claim before draw.make(_, number) { number == options.number }
+
   file = io.read(list.path())
   field = entrants.read(file) catch e {
     reason = match e {

@@ -3,16 +3,7 @@ import random
 import server/scenarios {
   CommandResult, check_all_or_nothing, check_concurrent, read_file, run_command, write_file,
 }
-
-const six = """
-  name,club,seed
-  Ann Lee,North,1
-  Bo Park,South,2
-  Cy Diaz,North,3
-  Dee Roy,North,
-  Eli Fox,South,
-  Zoë Kim,,
-  """
+import ./model { six }
 
 // A change to these files means that draws which were already published can't be reproduced.
 const six_drawn: Str = embed "../test/published/six.out"
@@ -29,6 +20,13 @@ fn failure(exit_code: u8, message: Str) -> CommandResult {
 test "make prints the bracket for its number" with scenarios {
   with_tool(() => {
     expect run_command("make six.csv --number 42") == CommandResult { stdout: six_drawn }
+  })
+}
+
+test "make draws by the very number that it's given" (number: Int) with scenarios {
+  expected = report.of_draw(draw.make(entrants.read(six), number))
+  with_tool(() => {
+    expect run_command("make six.csv --number {number}") == CommandResult { stdout: expected }
   })
 }
 

@@ -4,6 +4,17 @@ import random { Rng }
 import ./bracket { Match }
 import ./players { Player }
 
+// The list in README.md.
+pub const six = """
+  name,club,seed
+  Ann Lee,North,1
+  Bo Park,South,2
+  Cy Diaz,North,3
+  Dee Roy,North,
+  Eli Fox,South,
+  Zoë Kim,,
+  """
+
 // Makes a player for each letter of `clubs`, where "-" means no club. The first ones are the seeds.
 pub fn field(clubs: Str, seed_count: Int) -> List<Player> {
   var entrants = List<Player>()

@@ -94,6 +94,12 @@ test "Işık and IŞIK are drawn as two clubs" with scenarios {
   expect printout_for(list, 1) == izmir_drawn
 }
 
+const six_by_largest: Str = embed "../test/published/six-largest-number.out"
+
+test "the largest number is used whole" with scenarios {
+  expect printout_for(model.six, Int.max_value()) == six_by_largest
+}
+
 // Keys put the entrants in order and say who are clubmates, so a new key for any character would
 // change some draw. Returns a digest of how each character in one of Unicode's planes is read, at
 // the start, middle and end of a name.
