@@ -1,5 +1,7 @@
 // These tests run the real main, to see what an organizer hears of spellings that look alike.
-import server/scenarios { CommandResult, run_command, write_file }
+import random { Rng }
+import shlex
+import server/scenarios { CommandResult, run_command }
 import ./main
 
 const cup = "name,club,seed\nAl O’Brien,St Mary's,\nBo,St Mary’s,\nCy,East,\nDi,West,\n"
@@ -38,5 +40,74 @@ test "make warns of one person who is entered under two spellings" with scenario
   stderr = warning("names", `"Zoe Lee Hall", "Zoë Lee-Hall"`)
   with_list(list, () => {
     expect run_command("make list.csv --number 5") == CommandResult { stdout: twice_drawn, stderr }
+  })
+}
+
+// Two of these look alike just if they're in the same row. No two of them match.
+const families: List<List<Text>> = [
+  ["St Mary's", "St Mary’s", "St Mary\u{2bc}s", "ST. MARYS", "stmarys"],
+  ["Saint Mary's"],
+  ["Işık", "IŞIK", "İşik", "Isik"],
+  ["Zoë Lee-Hall", "Zoe Lee Hall", "ZOE\u{301} LEE–HALL"],
+  ["A+B", "a & b", "AB～", "AB😀"],
+  ["Team 1", "Team #1"],
+  ["Team 2"],
+  ["Łódź", "Lodz"],
+  ["Ærø", "Æro"],
+  ["Aero"],
+  ["Αθήνα", "ΑΘΗΝΑ"],
+  ["李娜", "李 娜", "李・娜"],
+  ["李明"],
+  ["?", "(-)"],
+  ["محمد", "مُحَمَّد"],
+  ["कमल"],
+  ["कोमल"],
+]
+
+data Entrant { name: Text, club: Text }
+
+fn field_by_lot(edit rng: Rng) -> List<Entrant> {
+  spellings = families.flat_map(family => family)
+  clubs = rng.sample(spellings, 12) + [""]
+  rng.sample(spellings, 3 + rng.below(14))
+    .map(name => Entrant { name, club: clubs[rng.below(clubs.size)] })
+}
+
+fn list_of(field: [Entrant]) -> Text {
+  "name,club,seed\n" + field.map(entrant => "{entrant.name},{entrant.club},\n").join("")
+}
+
+// Returns those of a family who are present, in code point order.
+fn among(present: [Text], family: [Text]) -> List<Text> {
+  family.filter(spelling => present.has(spelling)).sorted_by(spelling => spelling.char_list())
+}
+
+fn warnings_among(kind: Str, present: [Text]) -> Text {
+  families
+    .map(family => among(present, family))
+    .filter(group => group.size > 1)
+    .sorted_by(group => group[0].char_list())
+    .map(group => warning(kind, "\"{group.join(`", "`)}\""))
+    .join("")
+}
+
+fn warnings_for(field: [Entrant]) -> Text {
+  warnings_among("clubs", field.map(entrant => entrant.club))
+    + warnings_among("names", field.map(entrant => entrant.name))
+}
+
+test "every bracket comes with a warning of just the look-alikes in it" (number: Int)
+    with scenarios {
+  var rng = random.new(number)
+  var field = field_by_lot(edit rng)
+  with_list(list_of(field), () => {
+    var printed = run_command("make list.csv --number {number} --save d.json")
+    loop {
+      expect printed.exit_code == 0 and printed.stderr == warnings_for(field)
+      expect run_command("show d.json").stderr == warnings_for(field)
+      if field.size == 2 { break }
+      leaver = field.remove(rng.below(field.size))
+      printed = run_command(shlex.join(["withdraw", "d.json", leaver.name]))
+    }
   })
 }
