@@ -1,7 +1,11 @@
 # Notes
 
 ## Open questions about the spec
-None.
+- **What's an accent, when spellings look alike?** It's taken to be any mark on a Latin, Greek,
+  Cyrillic, Hebrew or Arabic letter, and the stroke in đ, ħ, ł, ø and ŧ. So Łódź looks like Lodz. The
+  vowel signs of Hindi or Thai and the voicing marks of Japanese are part of the spelling, and æ
+  isn't read as ae. The apostrophes that Unicode counts as letters, ʼ and ʻ, are punctuation.
+  Another answer would change no draw.
 
 ## Rules that must always hold
 1. The same entrants, number and run of withdrawals always give the same draw, however the list is
@@ -17,11 +21,15 @@ None.
 6. After a withdrawal the lower seeds move up, and rules 2 to 5 still hold. If they hold with
    everyone else left in place, nobody moves.
 7. A saved draw is never lost, half written or replaced by a different draw.
+8. No bracket with look-alike clubs or names is printed without a warning that names them.
 
 ## Other rules that a user would notice
 - Names and clubs match whatever their case, spacing or invisible characters. Accents and
   punctuation count, and the Turkish ı and İ don't match I or i. No more spellings may ever match,
-  since that would change published draws.
+  since that would change published draws. They get the warning instead.
+- A warning gives each spelling once, as the draw holds it, in code point order. Clubs come before
+  names, and then lines go by their first spelling. Withdrawn players don't count, and a refused
+  command gives no warning. Spellings with nothing but marks, such as ? and -, look alike.
 - A club is printed as its alphabetically first member spelled it.
 - A name with ( or [ in it is quoted in the bracket, so it can't pass for a bye, a seed or a club.
   An entrant named "Bye" is a player like any other.

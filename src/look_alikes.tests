@@ -111,3 +111,17 @@ test "every bracket comes with a warning of just the look-alikes in it" (number:
     }
   })
 }
+
+test "a warning has each club once, as the draw spells it" with scenarios {
+  with_list("name,club,seed\nDi,ST  JO,\nAl,St Jo,\nBo,st. jo,\nCy,St. Jo,\n", () => {
+    expect run_command("make list.csv -n 1").stderr == warning("clubs", `"St Jo", "st. jo"`)
+  })
+}
+
+test "a command that's refused gives no warning" with scenarios {
+  with_list(cup, () => {
+    _ = run_command("make list.csv -n 1 --save d.json")
+    refused = run_command(each("make list.csv -n 2 --save d.json", "withdraw d.json Eve"))
+    expect refused.exit_code == 1 and not refused.stderr.contains("warning")
+  })
+}

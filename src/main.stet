@@ -28,7 +28,12 @@ Make is cli.Cli { number as "-n --number N", save as "-s --save DRAW" }
 // What was asked can't be done with this list or draw.
 data Refusal { message: Text }
 
-fn make(list: cli.File, options: Make) -> Text {
+// What a command prints, and the draw whose bracket is in it.
+data Outcome { printout: Text, drawn: Draw }
+
+fn shown(take drawn: Draw) -> Outcome { Outcome { printout: report.of_draw(drawn), drawn } }
+
+fn make(list: cli.File, options: Make) -> Outcome {
   claim before draw.make(_, number) { number == options.number }
 
   file = io.read(list.path())
@@ -43,7 +48,7 @@ fn make(list: cli.File, options: Make) -> Text {
 
   drawn = draw.make(field, options.number)
   if options.save is some(target) { save_new(target, drawn) }
-  report.of_draw(drawn)
+  shown(drawn)
 }
 
 // Saving the very same draw again is harmless, so a command can be repeated.
@@ -59,19 +64,19 @@ fn save_new(target: cli.File, drawn: Draw) {
 }
 
 // Other runs wait while the file is being revised, so no withdrawal is lost.
-fn withdraw(file: cli.File, name: Str) -> Text {
-  var output = ""
+fn withdraw(file: cli.File, name: Str) -> Outcome {
+  var outcome: Outcome? = none
   io.update(file.path(), existing => {
     before = load(file, existing else fail io.error(file.path(), :missing))
     leaver = before.player_named(name)
     after = before.without(leaver)
-    output = report.of_withdrawal(leaver, before, after)
+    outcome = Outcome { printout: report.of_withdrawal(leaver, before, after), drawn: after }
     saved.encode(after)
   }) catch draw.WithdrawalError(reason) {
     fail Refusal { message: "can't withdraw \"{name}\": {reason.message}" }
   }
 
-  output
+  outcome else panic("the file was revised")
 }
 
 fn load(file: cli.File, contents: [u8]) -> Draw {
@@ -80,10 +85,10 @@ fn load(file: cli.File, contents: [u8]) -> Draw {
   }
 }
 
-fn run(command: Command) -> Text {
+fn run(command: Command) -> Outcome {
   match command {
     :make(list, options) => make(list, options)
-    :show(file) => report.of_draw(load(file, io.read(file.path())))
+    :show(file) => shown(load(file, io.read(file.path())))
     :withdraw(file, name) => withdraw(file, name)
   }
 }
@@ -94,14 +99,16 @@ fn report_error(exit_code: u8, message: Str) -> u8 {
 
 fn main() -> u8 {
   command = cli.read<Command>("draw", reject_repeats: true) catch e { return cli.report(e) }
-  output = run(command) catch e {
+  outcome = run(command) catch e {
     return match e {
       Refusal(refusal) => report_error(1, refusal.message)
       io.Error(error) => report_error(2, error.unquoted())
     }
   }
 
-  io.with_stdout(add => add(output)) catch e {
+  // The warnings go first, since a reader such as `head` can end the program in mid-bracket.
+  for warning in report.warnings(outcome.drawn) { io.print_error("draw: warning: {warning}") }
+  io.with_stdout(add => add(outcome.printout)) catch e {
     return report_error(3, "the command was carried out, but its output was lost: {e}")
   }
 

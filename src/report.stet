@@ -2,7 +2,8 @@
 import unicode
 import ./bracket { Match }
 import ./draw { Draw }
-import ./players { Player }
+import ./look_alikes
+import ./players { Name, Player }
 
 const round_width = 6
 
@@ -25,6 +26,22 @@ pub fn of_withdrawal(leaver: Player, before: Draw, after: Draw) -> Text {
   }
 
   [text, changes(before.matches, after.matches), of_draw(after)].join("\n")
+}
+
+// Returns a line for each group of clubs that look alike, and then for each group of names.
+pub fn warnings(drawn: Draw) -> List<Text> {
+  everyone = bracket.players_in(drawn.matches)
+  warnings_of("clubs", everyone.filter_map(player => player.club))
+    + warnings_of("names", everyone.map(player => player.name))
+}
+
+fn warnings_of(kind: Str, spellings: [Name]) -> List<Text> {
+  look_alikes.groups(spellings)
+    .map(group => "these {kind} look alike, but count as different: {quoted(group, ", ")}")
+}
+
+fn quoted(spellings: [Name], separator: Str) -> Text {
+  spellings.map(spelling => "\"{spelling}\"").join(separator)
 }
 
 // Lists everyone whose match or opponent has changed.

@@ -1,0 +1,50 @@
+// Spellings that don't match, but that a person could take for the same. They're only ever pointed
+// out, so nothing here may affect a draw.
+import unicode
+import ./players { Name }
+
+// Returns each group of look-alikes. The groups, and the spellings in each, are in code point
+// order. Spellings that match have to be written the same way, as they are in a draw.
+pub fn groups(spellings: [Name]) -> List<List<Name>> {
+  in_order = Set.of(spellings).keys().sorted()
+  in_order.group_by(spelling => outline(spelling)).values().filter(group => group.size > 1)
+}
+
+// Returns the key without its spaces, punctuation, symbols and accents.
+fn outline(spelling: Str) -> Text {
+  var kept = ""
+  for c in unicode.nfd(players.key(spelling)).chars {
+    if not is_ignored(c) { kept.push_char(plain_letter(c)) }
+  }
+
+  kept
+}
+
+fn is_ignored(c: Char) -> Bool {
+  c.is_space() or unicode.is_punctuation_or_symbol(c) or is_apostrophe(c) or is_accent(c)
+}
+
+// Unicode counts these as letters, as in OʼBrien and Hawaiʻi.
+fn is_apostrophe(c: Char) -> Bool { c is '\u{2b9}'..='\u{2bf}' }
+
+// Other marks, such as the vowel signs of Hindi and Thai, do the work of letters.
+fn is_accent(c: Char) -> Bool {
+  match c {
+    // Latin, Greek, Cyrillic, Hebrew and Arabic
+    '\u{300}'..='\u{6ff}' => unicode.category(c) == :nonspacing_mark
+    '\u{1ab0}'..='\u{1aff}' | '\u{1dc0}'..='\u{1dff}' => true
+    '\u{20d0}'..='\u{20ff}' | '\u{fe20}'..='\u{fe2f}' => true
+    else => false
+  }
+}
+
+// NFD parts İ from its dot, but leaves a stroke in its letter.
+table plain_letter(c: Char) -> Char {
+  'ı'  => 'i'
+  'đ'  => 'd'
+  'ħ'  => 'h'
+  'ł'  => 'l'
+  'ø'  => 'o'
+  'ŧ'  => 't'
+  else => c
+}

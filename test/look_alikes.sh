@@ -1,0 +1,26 @@
+#!/bin/sh
+# Runs the built program, $PROGRAM, on 40,000 players whose names look alike in pairs, and whose
+# clubs all look alike.
+set -eu
+
+awk 'BEGIN {
+  print "name,club,seed"
+  for (i = 1; i <= 40000; i++) {
+    club = "Club"
+    for (bit = 1; bit < 65536; bit *= 2) club = club (int(i / bit) % 2 ? "." : "-")
+    print "P" (i % 2 ? "-" : "") int((i + 1) / 2) "," club ","
+  }
+}' > alike.csv
+
+"$PROGRAM" make alike.csv --number 7 --save alike.json > /dev/null 2> warnings
+test "$(wc -l < warnings)" -eq 20001
+test "$(head -n 1 warnings | tr , '\n' | grep -c '"Club')" -eq 40000
+test "$(sed -n 2p warnings)" = \
+  'draw: warning: these names look alike, but count as different: "P-1", "P1"'
+
+# Someone who reads only the top of the bracket is still warned.
+"$PROGRAM" show alike.json 2> cut_short | head -n 5 > /dev/null
+cmp cut_short warnings
+
+"$PROGRAM" withdraw alike.json P1 > /dev/null 2> revised_warnings
+test "$(wc -l < revised_warnings)" -eq 20000
