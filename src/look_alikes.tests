@@ -1,7 +1,7 @@
 // These tests run the real main, to see what an organizer hears of spellings that look alike.
 import random { Rng }
 import shlex
-import server/scenarios { CommandResult, run_command }
+import server/scenarios { CommandResult, read_file, run_command }
 import ./main
 
 const cup = "name,club,seed\nAl O’Brien,St Mary's,\nBo,St Mary’s,\nCy,East,\nDi,West,\n"
@@ -40,6 +40,20 @@ test "make warns of one person who is entered under two spellings" with scenario
   stderr = warning("names", `"Zoe Lee Hall", "Zoë Lee-Hall"`)
   with_list(list, () => {
     expect run_command("make list.csv --number 5") == CommandResult { stdout: twice_drawn, stderr }
+  })
+}
+
+fn refusal(typed: Str, reason: Str) -> CommandResult {
+  CommandResult { exit_code: 1, stderr: "draw: can't withdraw \"{typed}\": {reason}\n" }
+}
+
+test "withdraw suggests a name that differs by an apostrophe" with scenarios {
+  with_list(cup, () => {
+    _ = run_command("make list.csv --number 1 --save d.json")
+    before = read_file("d.json")
+    expect run_command(`withdraw d.json "Al O'Brien"`)
+      == refusal("Al O'Brien", `nobody in the draw has that name. Did you mean "Al O’Brien"?`)
+    expect read_file("d.json") == before
   })
 }
 
