@@ -43,6 +43,8 @@ test "make warns of one person who is entered under two spellings" with scenario
   })
 }
 
+fn withdraw(name: Str) -> CommandResult { run_command(shlex.join(["withdraw", "d.json", name])) }
+
 fn refusal(typed: Str, reason: Str) -> CommandResult {
   CommandResult { exit_code: 1, stderr: "draw: can't withdraw \"{typed}\": {reason}\n" }
 }
@@ -51,7 +53,7 @@ test "withdraw suggests a name that differs by an apostrophe" with scenarios {
   with_list(cup, () => {
     _ = run_command("make list.csv --number 1 --save d.json")
     before = read_file("d.json")
-    expect run_command(`withdraw d.json "Al O'Brien"`)
+    expect withdraw("Al O'Brien")
       == refusal("Al O'Brien", `nobody in the draw has that name. Did you mean "Al O’Brien"?`)
     expect read_file("d.json") == before
   })
@@ -78,12 +80,13 @@ const families: List<List<Text>> = [
   ["कोमल"],
 ]
 
+const all_spellings: List<Text> = families.flat_map(family => family)
+
 data Entrant { name: Text, club: Text }
 
 fn field_by_lot(edit rng: Rng) -> List<Entrant> {
-  spellings = families.flat_map(family => family)
-  clubs = rng.sample(spellings, 12) + [""]
-  rng.sample(spellings, 3 + rng.below(14))
+  clubs = rng.sample(all_spellings, 12) + [""]
+  rng.sample(all_spellings, 3 + rng.below(14))
     .map(name => Entrant { name, club: clubs[rng.below(clubs.size)] })
 }
 
@@ -121,7 +124,7 @@ test "every bracket comes with a warning of just the look-alikes in it" (number:
       expect run_command("show d.json").stderr == warnings_for(field)
       if field.size == 2 { break }
       leaver = field.remove(rng.below(field.size))
-      printed = run_command(shlex.join(["withdraw", "d.json", leaver.name]))
+      printed = withdraw(leaver.name)
     }
   })
 }
@@ -137,5 +140,31 @@ test "a command that's refused gives no warning" with scenarios {
     _ = run_command("make list.csv -n 1 --save d.json")
     refused = run_command(each("make list.csv -n 2 --save d.json", "withdraw d.json Eve"))
     expect refused.exit_code == 1 and not refused.stderr.contains("warning")
+  })
+}
+
+fn reason_to_refuse(typed: Str, playing: [Text], withdrawn: [Text]) -> Text {
+  if withdrawn.has(typed) { return "they have already withdrawn" }
+  family = families.first_where(row => row.has(typed)) else panic("it's one of the spellings")
+  meant = among(playing, family)
+  if meant.is_empty() { return "nobody in the draw has that name" }
+  "nobody in the draw has that name. Did you mean \"{meant.join(`" or "`)}\"?"
+}
+
+test "withdraw never guesses, and suggests just the players who look alike" (number: Int)
+    with scenarios {
+  var rng = random.new(number)
+  field = field_by_lot(edit rng)
+  names = field.map(entrant => entrant.name)
+  withdrawn = names[..rng.below(names.size - 1)]
+  playing = names[withdrawn.size..]
+  with_list(list_of(field), () => {
+    _ = run_command("make list.csv --number {number} --save d.json")
+    for name in withdrawn { expect withdraw(name).exit_code == 0 }
+    before = read_file("d.json")
+    for typed in all_spellings.filter(spelling => not playing.has(spelling)) {
+      expect withdraw(typed) == refusal(typed, reason_to_refuse(typed, playing, withdrawn))
+      expect read_file("d.json") == before
+    }
   })
 }
