@@ -22,6 +22,7 @@
    everyone else left in place, nobody moves.
 7. A saved draw is never lost, half written or replaced by a different draw.
 8. No bracket with look-alike clubs or names is printed without a warning that names them.
+9. Nobody is withdrawn on a name that only looks like theirs.
 
 ## Other rules that a user would notice
 - Names and clubs match whatever their case, spacing or invisible characters. Accents and
@@ -56,6 +57,8 @@
 - A place is a match. Which of its two lines a player is printed on may change.
 - An unseeded player loses a bye for the sake of clubmates only if no swap between matches will do.
 - `make --save` refuses a file that exists, unless it holds exactly the same draw.
+- If a name to withdraw is nobody's, playing or withdrawn, the refusal suggests everyone in the
+  bracket whose name looks like it, in code point order.
 - Neither of the last two players can withdraw, and a withdrawal can't be undone. To go back, make
   the draw again in a new file, and repeat the other withdrawals.
 - A saved draw that was edited is accepted if it keeps the rules. It isn't compared with its number.

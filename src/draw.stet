@@ -2,6 +2,7 @@
 import random
 import ./bracket { Match }
 import ./clubs
+import ./look_alikes
 import ./names
 import ./placing
 import ./players { Name, Player }
@@ -32,13 +33,19 @@ pub fn make(entrants: [Player], number: Int) -> Draw uses nothing {
   Draw { number, matches }
 }
 
-pub table WithdrawalError | message: Str {
-  not_entered             | "nobody in the draw has that name"
-  already_withdrawn       | "they have already withdrawn"
-  last_two                | "only two players are left, so the other wins without playing"
+pub type WithdrawalError = not_entered(similar: List<Name>) | already_withdrawn | last_two
+
+pub fn WithdrawalError.message(self) -> Text {
+  match self {
+    :not_entered([]) => "nobody in the draw has that name"
+    :not_entered(similar) =>
+      "nobody in the draw has that name. Did you mean {players.quoted(similar, " or ")}?"
+    :already_withdrawn => "they have already withdrawn"
+    :last_two => "only two players are left, so the other wins without playing"
+  }
 }
 
-// Finds a player by a name as someone typed it.
+// Finds a player by a name as someone typed it. One that only looks like theirs is refused.
 pub fn Draw.player_named(self, name: Str) -> Player {
   claim succeeds
     == bracket.everyone_in(@matches).any(player => players.key(player.name) == players.key(name))
@@ -48,8 +55,9 @@ pub fn Draw.player_named(self, name: Str) -> Player {
 
   key = players.key(name)
   if @withdrawn.any(gone => players.key(gone) == key) { fail WithdrawalError.already_withdrawn }
-  bracket.players_in(@matches).first_where(player => players.key(player.name) == key)
-    else fail WithdrawalError.not_entered
+  everyone = bracket.players_in(@matches)
+  everyone.first_where(player => players.key(player.name) == key)
+    else fail WithdrawalError.not_entered(look_alikes.of(name, everyone.map(player => player.name)))
 }
 
 pub fn Draw.without(self, leaver: Player) -> Draw uses nothing {

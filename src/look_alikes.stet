@@ -10,6 +10,12 @@ pub fn groups(spellings: [Name]) -> List<List<Name>> {
   in_order.group_by(spelling => outline(spelling)).values().filter(group => group.size > 1)
 }
 
+// Returns the spellings that look like one which matches none of them, in code point order.
+pub fn of(typed: Str, spellings: [Name]) -> List<Name> {
+  wanted = outline(typed)
+  spellings.filter(spelling => outline(spelling) == wanted).sorted()
+}
+
 // Returns the key without its spaces, punctuation, symbols and accents.
 fn outline(spelling: Str) -> Text {
   var kept = ""

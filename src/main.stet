@@ -73,7 +73,7 @@ fn withdraw(file: cli.File, name: Str) -> Outcome {
     outcome = Outcome { printout: report.of_withdrawal(leaver, before, after), drawn: after }
     saved.encode(after)
   }) catch draw.WithdrawalError(reason) {
-    fail Refusal { message: "can't withdraw \"{name}\": {reason.message}" }
+    fail Refusal { message: "can't withdraw \"{name}\": {reason.message()}" }
   }
 
   outcome else panic("the file was revised")

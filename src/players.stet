@@ -64,3 +64,7 @@ expect key("Zoe Lee") != key("Zoë Lee")
 
 // There's nothing in the text but spaces and invisible characters.
 pub fn is_blank(text: Str) -> Bool { key(text).is_empty() }
+
+pub fn quoted(spellings: [Name], separator: Str) -> Text {
+  spellings.map(spelling => "\"{spelling}\"").join(separator)
+}

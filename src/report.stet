@@ -37,11 +37,7 @@ pub fn warnings(drawn: Draw) -> List<Text> {
 
 fn warnings_of(kind: Str, spellings: [Name]) -> List<Text> {
   look_alikes.groups(spellings)
-    .map(group => "these {kind} look alike, but count as different: {quoted(group, ", ")}")
-}
-
-fn quoted(spellings: [Name], separator: Str) -> Text {
-  spellings.map(spelling => "\"{spelling}\"").join(separator)
+    .map(group => "these {kind} look alike, but count as different: {players.quoted(group, ", ")}")
 }
 
 // Lists everyone whose match or opponent has changed.
