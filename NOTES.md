@@ -2,8 +2,8 @@
 
 ## Open questions about the spec
 - **What's an accent, when spellings look alike?** It's taken to be any mark on a Latin, Greek,
-  Cyrillic, Hebrew or Arabic letter, and the stroke in đ, ħ, ł, ø and ŧ. So Łódź looks like Lodz. The
-  vowel signs of Hindi or Thai and the voicing marks of Japanese are part of the spelling, and æ
+  Cyrillic, Hebrew or Arabic letter, and the stroke in đ, ħ, ł, ø and ŧ. So Łódź looks like Lodz.
+  The vowel signs of Hindi or Thai and the voicing marks of Japanese are part of the spelling, and æ
   isn't read as ae. The apostrophes that Unicode counts as letters, ʼ and ʻ, are punctuation.
   Another answer would change no draw.
 

@@ -5,6 +5,7 @@ import io
 import system
 import ./draw { Draw }
 import ./entrants
+import ./players
 import ./report
 import ./saved
 
@@ -29,7 +30,8 @@ Make is cli.Cli { number as "-n --number N", save as "-s --save DRAW" }
 data Refusal { message: Text }
 
 // What a command prints, and the draw whose bracket is in it.
-data Outcome { printout: Text, drawn: Draw }
+type Outcome { printout: Text, drawn: Draw }
+  claim @printout.ends_with(report.of_draw(@drawn))
 
 fn shown(take drawn: Draw) -> Outcome { Outcome { printout: report.of_draw(drawn), drawn } }
 
@@ -65,6 +67,9 @@ fn save_new(target: cli.File, drawn: Draw) {
 
 // Other runs wait while the file is being revised, so no withdrawal is lost.
 fn withdraw(file: cli.File, name: Str) -> Outcome {
+  // Nobody is withdrawn on a name that only looks like theirs.
+  claim before Draw.without(_, leaver) { players.key(leaver.name) == players.key(name) }
+
   var outcome: Outcome? = none
   io.update(file.path(), existing => {
     before = load(file, existing else fail io.error(file.path(), :missing))
@@ -93,11 +98,24 @@ fn run(command: Command) -> Outcome {
   }
 }
 
+fn warn(drawn: Draw) {
+  claim every warning in report.warnings(drawn) {
+    any io.print_error(line) returned _ { line.ends_with(warning) }
+  }
+
+  for warning in report.warnings(drawn) { io.print_error("draw: warning: {warning}") }
+}
+
 fn report_error(exit_code: u8, message: Str) -> u8 {
   io.report(exit_code, "draw: {system.unquoted_line(message)}")
 }
 
 fn main() -> u8 {
+  // No bracket is printed until its warnings have been.
+  claim before io.with_stdout(_) {
+    any run(_) returned outcome { warn(outcome.drawn) returned _ }
+  }
+
   command = cli.read<Command>("draw", reject_repeats: true) catch e { return cli.report(e) }
   outcome = run(command) catch e {
     return match e {
@@ -107,7 +125,7 @@ fn main() -> u8 {
   }
 
   // The warnings go first, since a reader such as `head` can end the program in mid-bracket.
-  for warning in report.warnings(outcome.drawn) { io.print_error("draw: warning: {warning}") }
+  warn(outcome.drawn)
   io.with_stdout(add => add(outcome.printout)) catch e {
     return report_error(3, "the command was carried out, but its output was lost: {e}")
   }

@@ -66,5 +66,7 @@ expect key("Zoe Lee") != key("Zoë Lee")
 pub fn is_blank(text: Str) -> Bool { key(text).is_empty() }
 
 pub fn quoted(spellings: [Name], separator: Str) -> Text {
+  claim every spelling in spellings { result.contains(spelling) }
+
   spellings.map(spelling => "\"{spelling}\"").join(separator)
 }

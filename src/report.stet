@@ -16,6 +16,7 @@ pub fn of_draw(drawn: Draw) -> Text {
 // Says who has to be told of a change, and then shows the revised draw.
 pub fn of_withdrawal(leaver: Player, before: Draw, after: Draw) -> Text {
   claim result.ends_with(clashes(after.matches))
+  claim result.ends_with(of_draw(after))
 
   var text = "{label(leaver)} has withdrawn.\n"
   has_lower_seeds = bracket.players_in(before.matches)
@@ -30,12 +31,29 @@ pub fn of_withdrawal(leaver: Player, before: Draw, after: Draw) -> Text {
 
 // Returns a line for each group of clubs that look alike, and then for each group of names.
 pub fn warnings(drawn: Draw) -> List<Text> {
+  claim every a in bracket.everyone_in(drawn.matches) {
+    every b in bracket.everyone_in(drawn.matches) {
+      warns_if_alike(result, a.name, b.name)
+        and if a.club is some(one) and b.club is some(other) { warns_if_alike(result, one, other) }
+    }
+  }
+
   everyone = bracket.players_in(drawn.matches)
   warnings_of("clubs", everyone.filter_map(player => player.club))
     + warnings_of("names", everyone.map(player => player.name))
 }
 
+spec fn warns_if_alike(lines: [Text], a: Str, b: Str) -> Bool {
+  if look_alikes.are_alike(a, b) {
+    any line in lines { line.contains(a) and line.contains(b) }
+  }
+}
+
 fn warnings_of(kind: Str, spellings: [Name]) -> List<Text> {
+  claim every a in spellings {
+    every b in spellings { warns_if_alike(result, a, b) }
+  }
+
   look_alikes.groups(spellings)
     .map(group => "these {kind} look alike, but count as different: {players.quoted(group, ", ")}")
 }
