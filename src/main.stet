@@ -112,6 +112,7 @@ fn report_error(exit_code: u8, message: Str) -> u8 {
 
 fn main() -> u8 {
   // No bracket is printed until its warnings have been.
+  claim never uses Stdout except [io.with_stdout, cli.read, cli.report]
   claim before io.with_stdout(_) {
     any run(_) returned outcome { warn(outcome.drawn) returned _ }
   }
