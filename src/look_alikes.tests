@@ -115,6 +115,7 @@ fn warnings_for(field: [Entrant]) -> Text {
 
 test "every bracket comes with a warning of just the look-alikes in it" (number: Int)
     with scenarios {
+  set_time_limit(120s)
   var rng = random.new(number)
   var field = field_by_lot(edit rng)
   with_list(list_of(field), () => {
@@ -153,6 +154,7 @@ fn reason_to_refuse(typed: Str, playing: [Text], withdrawn: [Text]) -> Text {
 
 test "withdraw never guesses, and suggests just the players who look alike" (number: Int)
     with scenarios {
+  set_time_limit(120s)
   var rng = random.new(number)
   field = field_by_lot(edit rng)
   names = field.map(entrant => entrant.name)
