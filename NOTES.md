@@ -1,15 +1,11 @@
 # Notes
 
 ## Open questions about the spec
-- **What's an accent, when spellings look alike?** It's taken to be any mark on a Latin, Greek,
-  Cyrillic, Hebrew or Arabic letter, and the stroke in đ, ħ, ł, ø and ŧ. So Łódź looks like Lodz.
-  The vowel signs of Hindi or Thai and the voicing marks of Japanese are part of the spelling, and æ
-  isn't read as ae. The apostrophes that Unicode counts as letters, ʼ and ʻ, are punctuation.
-  Another answer would change no draw.
+None.
 
 ## Rules that must always hold
-1. The same entrants, number and run of withdrawals always give the same draw, however the list is
-   ordered, and in every later version.
+1. With or without `--apart`, the same entrants, number and run of withdrawals always give the same
+   draw, however the list is ordered, and in every later version.
 2. Everyone who entered and hasn't withdrawn is in the bracket exactly once, and nobody who has
    withdrawn is. The bracket is the smallest power of two that holds them, and no match is between
    two byes.
@@ -20,14 +16,23 @@
    reported.
 6. After a withdrawal the lower seeds move up, and rules 2 to 5 still hold. If they hold with
    everyone else left in place, nobody moves.
-7. A saved draw is never lost, half written or replaced by a different draw.
+7. A saved draw is never lost, half written or replaced by a different draw. One made with `--apart`
+   and one made without it are different, even if their brackets agree.
 8. No bracket with look-alike clubs or names is printed without a warning that names them.
 9. Nobody is withdrawn on a name that only looks like theirs.
+10. A new `--apart` draw keeps the limits in README.md, and no single swap within them would better
+    it. It's never worse than the ordinary draw, and is that very bracket if no swap would better it.
+11. An `--apart` printout never says that clubmates meet later than they can, and lists every
+    second-round match between clubmates with byes.
 
 ## Other rules that a user would notice
 - Names and clubs match whatever their case, spacing or invisible characters. Accents and
   punctuation count, and the Turkish ı and İ don't match I or i. No more spellings may ever match,
   since that would change published draws. They get the warning instead.
+- For look-alikes, an accent is any mark on a Latin, Greek, Cyrillic, Hebrew or Arabic letter, and
+  the stroke in đ, ħ, ł, ø and ŧ. So Łódź looks like Lodz. The vowel signs of Hindi or Thai and the
+  voicing marks of Japanese are part of the spelling, and æ isn't read as ae. The apostrophes that
+  Unicode counts as letters, ʼ and ʻ, are punctuation.
 - A warning gives each spelling once, as the draw holds it, in code point order. Clubs come before
   names, and then lines go by their first spelling. Withdrawn players don't count, and a refused
   command gives no warning. Spellings with nothing but marks, such as ? and -, look alike.
@@ -43,11 +48,15 @@
 - Tied seeds, gaps in the seeds and fields of under two are refused. So are control characters and
   marks of text direction in a name or a club, except that tabs and line breaks count as spaces.
 - Seeds 1 and 2 start at the top and the bottom. Seeds 3 and 4 draw lots for their places, as do 5
-  to 8 and so on, but only against those who also have, or also lack, a bye. A first draw's byes
-  are thus spread evenly.
+  to 8 and so on. In an ordinary draw that's only against those who also have, or also lack, a bye,
+  so its byes start evenly spread.
 - The byes that are left when every seed has one go by lot, after clubmates are parted. So a club
   that fills most of the field may get them all.
 - If there are more seeds than first-round matches, the extra ones are drawn like unseeded players.
+- Where several swaps would better an `--apart` draw, the number decides, so nobody is favored for
+  how their name or club is spelled.
+- A withdrawal from an `--apart` draw moves exactly those whom it would move in an ordinary draw with
+  that bracket, number and earlier withdrawals. So it may leave a bracket that a swap would better.
 - An early round is named for its number of lines, as in R16. From 16,384 up that's R16K, and so on.
 - A revised draw isn't a fresh draw of those who are left. To reproduce it, repeat the same
   withdrawals in the same order.
@@ -61,6 +70,8 @@
   bracket whose name looks like it, in code point order.
 - Neither of the last two players can withdraw, and a withdrawal can't be undone. To go back, make
   the draw again in a new file, and repeat the other withdrawals.
-- A saved draw that was edited is accepted if it keeps the rules. It isn't compared with its number.
-  Its clubs are matched as a list's are, so one that's all spaces is no club. No name may be blank,
-  or be in it twice, even among the withdrawn.
+- A saved draw that was edited is accepted if it keeps rules 2 to 5. It isn't compared with its
+  number, or held to the limits of `--apart`, even the 1,024 players. Its clubs are matched as a
+  list's are, so one that's all spaces is no club. No name may be blank, or be in it twice, even
+  among the withdrawn.
+- A saved file that doesn't mention `--apart` is an ordinary draw.
