@@ -1,3 +1,4 @@
+import ./apart_model
 import ./model
 
 // The field without one player, and with the seeds that are left numbered from 1 again.
@@ -97,4 +98,11 @@ test "without clubs, a withdrawal moves at most a seed from each tier, and two o
       expect moved_count(before, before.without(leaver)) <= limit
     }
   }
+}
+
+test "an ordinary draw is already within the limits of --apart" (size: FieldSize, number: Int) {
+  var rng = random.new(number)
+  field = model.field_by_lot(size, "aaab-c", rng.below(size + 1), edit rng)
+  ordinary = make(field, number).matches
+  expect apart_model.keeps_limits(ordinary, ordinary)
 }
