@@ -1,5 +1,6 @@
 // A tournament's draw. Only this module can make one, and it checks each against the rules.
 import random
+import ./apart
 import ./bracket { Match }
 import ./clubs
 import ./look_alikes
@@ -12,6 +13,7 @@ import ./seeding
 
 pub type Draw {
   pub readonly number: Int,
+  pub readonly is_apart: Bool = false,      // it was made with --apart
   pub readonly withdrawn: List<Name> = [],  // in the order that they left
   pub readonly matches: List<Match>,
 }
@@ -22,7 +24,7 @@ pub fn make(entrants: [Player], number: Int) -> Draw uses nothing {
   claim never panics except ["deep recursion"]
   claim terminates
   claim is_permutation(bracket.everyone_in(result.matches), entrants)
-  claim result.number == number and result.withdrawn.is_empty()
+  claim result.number == number and result.withdrawn.is_empty() and not result.is_apart
 
   var lots = random.new(number)
   var matches = placing.place(entrants, edit lots)
@@ -31,6 +33,22 @@ pub fn make(entrants: [Player], number: Int) -> Draw uses nothing {
   proof names.order_is_ignored(bracket.everyone_in(matches), entrants, [])
   insist_on_rules(matches, entrants, [])
   Draw { number, matches }
+}
+
+pub data TooManyPlayers {}
+
+// Starts from the ordinary draw, and keeps clubmates apart in the later rounds too.
+pub fn make_apart(entrants: [Player], number: Int) -> Draw uses nothing {
+  proved require rules.can_be_drawn(entrants)
+
+  if entrants.size > apart.max_players { fail TooManyPlayers {} }
+  ordinary = make(entrants, number)
+
+  // Stream 0 has the ordinary draw's lots, and those from 1 up are for withdrawals.
+  var lots = random.stream(number, -1)
+  matches = apart.improved(ordinary.matches, edit lots)
+  insist_on_rules(matches, entrants, [])
+  Draw { number, is_apart: true, matches }
 }
 
 pub type WithdrawalError = not_entered(similar: List<Name>) | already_withdrawn | last_two
@@ -66,7 +84,9 @@ pub fn Draw.without(self, leaver: Player) -> Draw uses nothing {
   claim terminates
   claim fails == (bracket.everyone_in(@matches).count(player => player != leaver) < 2)
   claim if succeeds {
-    result.number == @number and result.withdrawn == @withdrawn + [leaver.name]
+    result.number == @number
+      and result.is_apart == @is_apart
+      and result.withdrawn == @withdrawn + [leaver.name]
   }
 
   claim if succeeds {
@@ -107,16 +127,22 @@ pub fn Draw.without(self, leaver: Player) -> Draw uses nothing {
   proof names.withdrawal_keeps_them_clear(leaver, bracket.everyone_in(@matches), @withdrawn)
   proof names.order_is_ignored(bracket.everyone_in(matches), remaining, withdrawn)
   insist_on_rules(matches, remaining, withdrawn)
-  Draw { number: @number, withdrawn, matches }
+  Draw { number: @number, is_apart: @is_apart, withdrawn, matches }
 }
 
 // Takes back a draw that was saved, which someone may have edited since.
-pub fn restore(number: Int, take withdrawn: List<Name>, take matches: List<Match>) -> Draw {
+pub fn restore(
+  number: Int,
+  is_apart: Bool,
+  take withdrawn: List<Name>,
+  take matches: List<Match>,
+) -> Draw {
   claim if rules.is_valid(old matches, old withdrawn) {
     succeeds
       and result.matches == old matches
       and result.withdrawn == old withdrawn
       and result.number == number
+      and result.is_apart == is_apart
   }
 
   var found = rules.flaw(matches, withdrawn)
@@ -126,7 +152,7 @@ pub fn restore(number: Int, take withdrawn: List<Name>, take matches: List<Match
   }
 
   if found is some(flaw) { fail flaw }
-  Draw { number, withdrawn, matches }
+  Draw { number, is_apart, withdrawn, matches }
 }
 
 fn has_retyped_clubs(matches: [Match]) -> Bool {

@@ -106,3 +106,19 @@ test "an ordinary draw is already within the limits of --apart" (size: FieldSize
   ordinary = make(field, number).matches
   expect apart_model.keeps_limits(ordinary, ordinary)
 }
+
+test "a withdrawal from an --apart draw moves those whom it would in an ordinary one" (
+  size: FieldSize,
+  number: Int,
+) {
+  var rng = random.new(number)
+  field = model.field_by_lot(size, "aaabbc-", rng.below(size + 1), edit rng)
+  var drawn = make_apart(field, number)
+  var ordinary = restore(number, false, [], drawn.matches)
+  for entrant in rng.sample(field, min(8, size - 2)) {
+    leaver = drawn.player_named(entrant.name)
+    drawn = drawn.without(leaver)
+    ordinary = ordinary.without(leaver)
+    expect drawn.matches == ordinary.matches and drawn.is_apart and not ordinary.is_apart
+  }
+}

@@ -3,6 +3,7 @@ import cli
 import csv
 import io
 import system
+import ./apart
 import ./draw { Draw }
 import ./entrants
 import ./players
@@ -20,6 +21,7 @@ type Command =
 
 data Make {
   number: Int,      // any whole number, which decides the chance placements
+  apart: Bool,      // keep clubmates apart in the later rounds too
   save: cli.File?,  // keep the draw in this new file, for show and withdraw
 }
 
@@ -37,6 +39,7 @@ fn shown(take drawn: Draw) -> Outcome { Outcome { printout: report.of_draw(drawn
 
 fn make(list: cli.File, options: Make) -> Outcome {
   claim before draw.make(_, number) { number == options.number }
+  claim before draw.make_apart(_, number) { options.apart and number == options.number }
 
   file = io.read(list.path())
   field = entrants.read(file) catch e {
@@ -48,7 +51,15 @@ fn make(list: cli.File, options: Make) -> Outcome {
     fail Refusal { message: "{list.text()}: {reason}" }
   }
 
-  drawn = draw.make(field, options.number)
+  drawn = if options.apart {
+    draw.make_apart(field, options.number) catch _ {
+      limit = apart.max_players.with_commas()
+      fail Refusal { message: "{list.text()}: --apart can draw at most {limit} players" }
+    }
+  } else {
+    draw.make(field, options.number)
+  }
+
   if options.save is some(target) { save_new(target, drawn) }
   shown(drawn)
 }

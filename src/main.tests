@@ -30,6 +30,14 @@ test "make draws by the very number that it's given" (number: Int) with scenario
   })
 }
 
+test "make --apart draws by the very number that it's given" (number: Int) with scenarios {
+  expected = report.of_draw(draw.make_apart(entrants.read(six), number))
+  expect expected.starts_with("Draw number {number}, clubs apart: 6 players, 3 seeds, 2 byes\n")
+  with_tool(() => {
+    expect run_command("make six.csv -n {number} --apart") == CommandResult { stdout: expected }
+  })
+}
+
 test "the order of the list doesn't affect the draw" (order: Int) with scenarios {
   var rows = six.lines(), rng = random.new(order)
   rng.shuffle(edit rows[1..])
@@ -211,5 +219,66 @@ test "an entrant whose name is (bye) isn't printed as a bye" with scenarios {
     printout = run_command("make padded.csv -n 1").stdout
     expect printout.starts_with("Draw number 1: 4 players, 2 seeds, 0 byes\n")
     expect not printout.contains(" (bye) ─")
+  })
+}
+
+test "a saved draw remembers --apart, even after a withdrawal" with scenarios {
+  with_tool(() => {
+    made = run_command("{make_six} --apart")
+    expect run_command("show d.json") == made and run_command("{make_six} --apart") == made
+    revised = run_command("withdraw d.json 'Ann Lee'").stdout
+    shown = run_command("show d.json").stdout
+    expect shown.starts_with("Draw number 42, clubs apart: 5 players") and revised.ends_with(shown)
+  })
+}
+
+test "neither kind of draw is saved over the other, even if their brackets agree" with scenarios {
+  (first, second) = each(("", "--apart"), ("--apart", ""))
+  with_tool(() => {
+    write_file("two.csv", "name,club,seed\nAl,,1\nBo,,2\n")
+    expect run_command("make two.csv -n 1 --save d.json {first}").exit_code == 0
+    before = read_file("d.json")
+    expect run_command("make two.csv -n 1 --save d.json {second}")
+      == failure(1, "d.json already holds something else, so nothing was saved")
+    expect read_file("d.json") == before
+  })
+}
+
+test "of the two kinds of draw saved to one file at once, only one is kept" with scenarios {
+  with_tool(() => check_concurrent(make_six, "{make_six} --apart"))
+}
+
+test "only --apart refuses more than 1,024 players" with scenarios {
+  rows = List.filled_by(1025, at => "P{at + 1},,\n")
+  with_tool(() => {
+    write_file("many.csv", "name,club,seed\n{rows.join("")}")
+    expect run_command("make many.csv --number 1 --apart --save d.json")
+      == failure(1, "many.csv: --apart can draw at most 1,024 players")
+    expect read_file("d.json") is none
+    expect run_command("make many.csv --number 1").exit_code == 0
+  })
+}
+
+test "the order of the list doesn't affect an --apart draw" (number: Int) with scenarios {
+  var rows = List.filled_by(20, at => "P{at},C{at * at % 7},{if at < 5 { "{at + 1}" } else { "" }}")
+  var rng = random.new(number)
+  with_tool(() => {
+    write_file("sorted.csv", "name,club,seed\n{rows.join("\n")}")
+    rng.shuffle(edit rows)
+    write_file("shuffled.csv", "name,club,seed\n{rows.join("\n")}")
+    made = run_command("make sorted.csv -n {number} --apart")
+    expect made.exit_code == 0 and run_command("make shuffled.csv -n {number} --apart") == made
+  })
+}
+
+test "an edited draw isn't held to the limits of --apart" with scenarios {
+  // The top seed isn't at the top, and both byes are in one half.
+  file = `{"number": 1, "apart": true, "withdrawn": [], "matches": [`
+    + `{"first": {"name": "Al"}}, {"first": {"name": "Bo", "seed": 1}},`
+    + `{"first": {"name": "Cy"}, "second": {"name": "Di"}},`
+    + `{"first": {"name": "Ed"}, "second": {"name": "Flo"}}]}`
+  with_tool(() => {
+    write_file("d.json", file)
+    expect run_command("show d.json").stdout.starts_with("Draw number 1, clubs apart: 6 players")
   })
 }

@@ -93,7 +93,8 @@ fn summary(drawn: Draw) -> Text {
     everyone.count(player => player.seed is not none).with_noun("seed", "seeds"),
     drawn.matches.count(pair => pair.is_bye()).with_noun("bye", "byes"),
   ]
-  var text = "Draw number {drawn.number}: {counts.join(", ")}\n"
+  kind = if drawn.is_apart { ", clubs apart" } else { "" }
+  var text = "Draw number {drawn.number}{kind}: {counts.join(", ")}\n"
   if not drawn.withdrawn.is_empty() { text.add("Withdrawn: {drawn.withdrawn.join("; ")}\n") }
   text
 }

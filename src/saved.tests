@@ -14,3 +14,10 @@ test "a damaged file is read or refused, without a panic" (position: u16, byte: 
   restored = decode(contents) catch _ { return }
   expect model.keeps_limits(restored.matches, bracket.players_in(restored.matches))
 }
+
+const saved_before_apart: [u8] = embed "../test/published/open-revised.json"
+
+test "a file from before --apart opens as an ordinary draw, and is saved as it was" {
+  restored = decode(saved_before_apart)
+  expect not restored.is_apart and encode(restored) == saved_before_apart
+}
