@@ -120,3 +120,62 @@ test digest_of_keys {
   3  => "4bc5516e12759ec9"
   14 => "ed6b6a3dd0c6532b"
 }
+
+const five_apart: Str = embed "../test/published/apart-five.out"
+const five_apart_revised: Str = embed "../test/published/apart-five-without-eli.out"
+const six_apart: Str = embed "../test/published/apart-six.out"
+const six_apart_revised: Str = embed "../test/published/apart-six-without-fay.out"
+const north_apart: Str = embed "../test/published/apart-north.out"
+
+test "--apart moves seeds 3 and 4 away from their clubmates" with scenarios {
+  list = """
+    name,club,seed
+    Ann Lee,North,1
+    Bo Park,South,2
+    Cy Diaz,South,3
+    Dee Roy,North,4
+    Eli Fox,,
+    """
+  scenarios.run(main.main, autostart: false, files: [("five.csv", list)], () => {
+    expect run_command("make five.csv --number 7 --apart --save five.json")
+      == CommandResult { stdout: five_apart }
+    refused = run_command("make five.csv --number 7 --save five.json")
+    expect refused.exit_code == 1 and refused.stdout == "" and refused.stderr.contains("already")
+    expect run_command("withdraw five.json 'Eli Fox'")
+      == CommandResult { stdout: five_apart_revised }
+  })
+}
+
+test "a withdrawal from an --apart draw can leave clubmates with byes to meet" with scenarios {
+  list = """
+    name,club,seed
+    Ann Lee,South,1
+    Bo Park,East,2
+    Cy Diaz,South,3
+    Dee Roy,North,4
+    Eli Fox,South,
+    Fay Orr,East,
+    """
+  scenarios.run(main.main, autostart: false, files: [("six.csv", list)], () => {
+    expect run_command("make six.csv --number 3 --apart --save six.json")
+      == CommandResult { stdout: six_apart }
+    expect run_command("withdraw six.json 'Fay Orr'") == CommandResult { stdout: six_apart_revised }
+    shown = run_command("show six.json")
+    expect shown.exit_code == 0 and six_apart_revised.cut_text("match 2, bye\n\n").1 == shown.stdout
+  })
+}
+
+test "--apart reports what it can't avoid when everyone is from one club" with scenarios {
+  list = """
+    name,club,seed
+    Ann Lee,North,1
+    Bo Park,North,2
+    Cy Diaz,North,
+    Dee Roy,North,
+    Eli Fox,North,
+    """
+  scenarios.run(main.main, autostart: false, files: [("north.csv", list)], () => {
+    expect run_command("make north.csv --number 11 --apart")
+      == CommandResult { stdout: north_apart }
+  })
+}

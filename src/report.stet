@@ -3,19 +3,20 @@ import unicode
 import ./bracket { Match }
 import ./draw { Draw }
 import ./look_alikes
+import ./meetings
 import ./players { Name, Player }
 
 const round_width = 6
 
 pub fn of_draw(drawn: Draw) -> Text {
-  claim result.ends_with(clashes(drawn.matches))
+  claim result.ends_with(on_clubmates(drawn))
 
-  [summary(drawn), tree(drawn.matches), clashes(drawn.matches)].join("\n")
+  [summary(drawn), tree(drawn.matches), on_clubmates(drawn)].join("\n")
 }
 
 // Says who has to be told of a change, and then shows the revised draw.
 pub fn of_withdrawal(leaver: Player, before: Draw, after: Draw) -> Text {
-  claim result.ends_with(clashes(after.matches))
+  claim result.ends_with(on_clubmates(after))
   claim result.ends_with(of_draw(after))
 
   var text = "{label(leaver)} has withdrawn.\n"
@@ -99,6 +100,17 @@ fn summary(drawn: Draw) -> Text {
   text
 }
 
+// Returns what's printed below the bracket.
+fn on_clubmates(drawn: Draw) -> Text {
+  claim result.starts_with(clashes(drawn.matches))
+  claim drawn.is_apart or result == clashes(drawn.matches)
+
+  if not drawn.is_apart { return clashes(drawn.matches) }
+  clashes(drawn.matches)
+    + block("Clubmates with byes meet in the second round", bye_lines(drawn.matches))
+    + block("Earliest that clubmates can meet", earliest_lines(drawn.matches))
+}
+
 const no_clashes = "No clubmates meet in the first round.\n"
 
 fn clashes(matches: [Match]) -> Text {
@@ -126,6 +138,35 @@ spec fn lists_clashes(text: Str, matches: [Match]) -> Bool {
 fn clash_line(at: Size, pair: Match) -> Text {
   (some(club), some(second)) = (pair.first.club, pair.second) else panic("it's a clash")
   "  Match {at + 1}: {pair.first.name} v {second.name} ({club})\n"
+}
+
+fn block(heading: Str, lines: [Text]) -> Text {
+  if lines.is_empty() { "" } else { "\n{heading}:\n{lines.join("")}" }
+}
+
+fn bye_lines(matches: [Match]) -> List<Text> {
+  var lines = List<Text>()
+  for at in 0..matches.size - 1 by 2 {
+    if meetings.are_clubmates_with_byes(matches[at], matches[at + 1]) {
+      lines.push(bye_line(at, matches[at].first, matches[at + 1].first))
+    }
+  }
+
+  lines
+}
+
+fn bye_line(at: Size, upper: Player, lower: Player) -> Text {
+  club = upper.club else panic("they're clubmates")
+  "  Matches {at + 1} and {at + 2}: {upper.name} v {lower.name} ({club})\n"
+}
+
+fn earliest_lines(matches: [Match]) -> List<Text> {
+  rounds = meetings.earliest_rounds(matches)
+  rounds.keys().sorted().map(club => earliest_line(club, rounds[club], matches.size))
+}
+
+fn earliest_line(club: Str, round: Int, match_count: Size) -> Text {
+  "  {club}: {round_name((2 * match_count) >> (round - 1))}\n"
 }
 
 // Draws the bracket, with a row for each player or bye, and a row between each two for a match.

@@ -3,10 +3,14 @@
 import random
 import ./model
 
+fn bracket_paragraph(printout: Str) -> Str {
+  printout.split_text("\n\n").first_where(text => text.contains("── Winner"))
+    else panic("no bracket")
+}
+
 // Returns the printed bracket's rows, below its heading.
 fn tree_rows(printout: Str) -> List<Text> {
-  paragraphs = printout.split_text("\n\n").list()
-  paragraphs[paragraphs.size - 2].lines()[1..].map(row => "{row}")
+  bracket_paragraph(printout).lines()[1..].map(row => "{row}")
 }
 
 // Reads a row such as "   [3] Cy (North) ────┐", and returns none for a bye.
@@ -100,7 +104,7 @@ fn expect_round_names(printout: Str, line_count: Int) {
   }
 }
 
-fn expect_clashes(printout: Str) {
+fn expected_clashes(printout: Str) -> Text {
   var expected = List<Text>()
   for at, pair in printed_matches(printout) {
     if pair is [a, b] and a.club is some(club) and a.club == b.club {
@@ -109,13 +113,42 @@ fn expect_clashes(printout: Str) {
     }
   }
 
-  expect printout.ends_with(
-    if expected.is_empty() {
-      "\n\nNo clubmates meet in the first round.\n"
-    } else {
-      "\n\nUnavoidable club clashes in the first round:\n{expected.join("")}"
+  if expected.is_empty() { return "\n\nNo clubmates meet in the first round.\n" }
+  "\n\nUnavoidable club clashes in the first round:\n{expected.join("")}"
+}
+
+fn expect_clashes(printout: Str) { expect printout.ends_with(expected_clashes(printout)) }
+
+// Works out both of --apart's blocks by following the printed lines, and reading the columns'
+// names.
+fn expected_blocks(printout: Str) -> Text {
+  rows = tree_rows(printout)
+  grid = rows.map(row => columns(row))
+  round_names = bracket_paragraph(printout).lines()[0].words().list()
+  entries = List.filled_by((rows.size + 1) / 2, line => player_on(rows[2 * line]))
+  routes = List.filled_by(entries.size, line => route_from(grid, 2 * line))
+  var with_byes = "", earliest = Map<Text, Int>()
+  for a, entry in entries {
+    for b in a + 1..entries.size {
+      (some(one), some(other)) = (entry, entries[b]) else continue
+      club = one.club else continue
+      if other.club != club { continue }
+      round = routes[a].find_where(row => routes[b].has(row)) else panic("all lines join")
+      earliest[club] = min(earliest.get(club) else round, round)
+      if round == 1 and entries[a ^ 1] is none and entries[b ^ 1] is none {
+        with_byes.add("  Matches {a / 2 + 1} and {b / 2 + 1}: {one.name} v {other.name} ({club})\n")
+      }
     }
-  )
+  }
+
+  var text = ""
+  if not with_byes.is_empty() {
+    text.add("\nClubmates with byes meet in the second round:\n{with_byes}")
+  }
+
+  if not earliest.is_empty() { text.add("\nEarliest that clubmates can meet:\n") }
+  for club in earliest.keys().sorted() { text.add("  {club}: {round_names[earliest[club]]}\n") }
+  text
 }
 
 fn expect_summary(printout: Str, number: Int) {
@@ -196,6 +229,38 @@ test "a printout has everyone on their line, and lists every clash and change" (
     drawn = revised
     printout = announced
   }
+}
+
+test "an --apart printout says when clubmates can meet, before and after withdrawals" (
+  size: FieldSize,
+  number: Int,
+) {
+  var rng = random.new(number)
+  clubs = rng.choice(["abcdefghijkZ-", "aaabbC-", "aaaab", "a", "a-------"])
+    else panic("there's a choice")
+  field = with_varied_names(model.field_by_lot(size, clubs, rng.below(size + 1), edit rng))
+  var drawn = draw.make_apart(field, number), printout = of_draw(drawn)
+  for entrant in rng.sample(field, min(4, size - 2)) {
+    expect printout.ends_with(expected_clashes(printout) + expected_blocks(printout))
+    leaver = drawn.player_named(entrant.name)
+    revised = drawn.without(leaver)
+    printout = of_withdrawal(leaver, drawn, revised)
+    drawn = revised
+  }
+
+  expect_bracket(printout, drawn)
+  expect printout.ends_with(expected_clashes(printout) + expected_blocks(printout))
+}
+
+test "clubs are listed in code point order, and only if they have two players" {
+  endings = ["éaZ😀Ａ".repeat(2) + "b", "ab-", "aa"].map(clubs => {
+    printout = of_draw(draw.make_apart(model.field(clubs, 0), 1))
+    "{printout.cut_text("first round").1 else panic("it's always reported")}"
+  })
+
+  expect endings[0].lines()[3..].map(line => line.cut(':').0.trim()) == ["Z", "a", "é", "Ａ", "😀"]
+  expect endings[1] == ".\n"
+  expect endings[2].ends_with("(a)\n\nEarliest that clubmates can meet:\n  a: Final\n")
 }
 
 test "the printed lines lead each player through the rounds, in any size of bracket" {
