@@ -40,12 +40,13 @@ test "a field of 27 and its 13 withdrawals come out as they were published" with
 
 // Returns a digest of all that's printed for 12 fields of this size, as each is drawn and then
 // loses up to 8 players.
-fn digest_of_draws(size: Int) -> Text {
+fn digest_of_draws(size: Int, is_apart: Bool = false) -> Text {
   var hash = sha256.Sha256.new(), rng = random.new(size)
   for seed_count in [0, size / 4, size / 2 + 1, size] {
     for clubs in ["abcd-", "aab-", "aaaaab"] {
       field = model.field_by_lot(size, clubs, seed_count, edit rng)
-      var drawn = draw.make(field, Int.wrap(rng.next()))
+      number = Int.wrap(rng.next())
+      var drawn = if is_apart { draw.make_apart(field, number) } else { draw.make(field, number) }
       hash.add(report.of_draw(drawn))
       for entrant in rng.sample(field, min(8, size - 2)) {
         leaver = drawn.player_named(entrant.name)
@@ -68,6 +69,19 @@ test digest_of_draws {
   35  => "3bdd44518a6d4914"
   60  => "64c6c1a5d9f60f76"
   131 => "97e00ef1260c6a95"
+}
+
+fn digest_of_apart_draws(size: Int) -> Text { digest_of_draws(size, is_apart: true) }
+
+test digest_of_apart_draws {
+  5   => "4e879de9c2a2b273"
+  8   => "6c71ffc131a81767"
+  11  => "1af286a1e75f712f"
+  16  => "2bf85fbf97c58e9f"
+  21  => "bd9383f1fb1ceafb"
+  35  => "3b85d86605be59bf"
+  60  => "cd63240ddf371580"
+  131 => "1ab8769c6d03503b"
 }
 
 fn printout_for(list: Str, number: Int) -> Text {
