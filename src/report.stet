@@ -100,15 +100,24 @@ fn summary(drawn: Draw) -> Text {
   text
 }
 
+const earliest_heading = "Earliest that clubmates can meet"
+
 // Returns what's printed below the bracket.
 fn on_clubmates(drawn: Draw) -> Text {
   claim result.starts_with(clashes(drawn.matches))
   claim drawn.is_apart or result == clashes(drawn.matches)
+  claim if drawn.is_apart {
+    every line in bye_lines(drawn.matches) { result.contains(line) }
+  }
+
+  claim if drawn.is_apart {
+    result.ends_with(block(earliest_heading, earliest_lines(drawn.matches)))
+  }
 
   if not drawn.is_apart { return clashes(drawn.matches) }
   clashes(drawn.matches)
     + block("Clubmates with byes meet in the second round", bye_lines(drawn.matches))
-    + block("Earliest that clubmates can meet", earliest_lines(drawn.matches))
+    + block(earliest_heading, earliest_lines(drawn.matches))
 }
 
 const no_clashes = "No clubmates meet in the first round.\n"
@@ -141,12 +150,19 @@ fn clash_line(at: Size, pair: Match) -> Text {
 }
 
 fn block(heading: Str, lines: [Text]) -> Text {
+  claim every line in lines { result.contains(line) }
+
   if lines.is_empty() { "" } else { "\n{heading}:\n{lines.join("")}" }
 }
 
 fn bye_lines(matches: [Match]) -> List<Text> {
+  claim every meeting in 0..matches.size / 2 { lists_byes(result, matches, 2 * meeting) }
+
   var lines = List<Text>()
-  for at in 0..matches.size - 1 by 2 {
+  for meeting in 0..matches.size / 2 {
+    invariant every earlier in 0..meeting { lists_byes(lines, matches, 2 * earlier) }
+
+    at = 2 * meeting
     if meetings.are_clubmates_with_byes(matches[at], matches[at + 1]) {
       lines.push(bye_line(at, matches[at].first, matches[at + 1].first))
     }
@@ -155,12 +171,32 @@ fn bye_lines(matches: [Match]) -> List<Text> {
   lines
 }
 
+spec fn lists_byes(lines: [Text], matches: [Match], at: Size) -> Bool {
+  if matches.get(at) is some(upper)
+      and matches.get(at + 1) is some(lower)
+      and meetings.meet_after_byes(upper, lower) {
+    lines.has(bye_line(at, upper.first, lower.first))
+  }
+}
+
 fn bye_line(at: Size, upper: Player, lower: Player) -> Text {
   club = upper.club else panic("they're clubmates")
   "  Matches {at + 1} and {at + 2}: {upper.name} v {lower.name} ({club})\n"
 }
 
 fn earliest_lines(matches: [Match]) -> List<Text> {
+  // Every line is true, and every club that has two players has one.
+  claim every line in result {
+    any club, round in meetings.earliest_rounds(matches) {
+      meetings.is_earliest(matches, club, round)
+        and line == earliest_line(club, round, matches.size)
+    }
+  }
+
+  claim every club, round in meetings.earliest_rounds(matches) {
+    result.has(earliest_line(club, round, matches.size))
+  }
+
   rounds = meetings.earliest_rounds(matches)
   rounds.keys().sorted().map(club => earliest_line(club, rounds[club], matches.size))
 }
