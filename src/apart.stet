@@ -1,8 +1,9 @@
 // Keeps clubmates apart beyond the first round, by making swaps for as long as one betters the
 // bracket.
 import random { Rng }
-import ./bracket { Match, neighbor }
+import ./bracket { Match }
 import ./players { Player }
+import ./sections { neighbor }
 import ./tally { Count, Tally }
 
 pub const max_players = 1024

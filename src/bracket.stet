@@ -51,8 +51,3 @@ pub fn match_count(player_count: Size) -> Int {
   while 2 * count < player_count { count *= 2 }
   count
 }
-
-// Returns the match, or the section of a bracket, whose winner this one's winner meets next.
-pub fn neighbor(at: Size) -> Int {
-  if at % 2 == 0 { at + 1 } else { at - 1 }
-}

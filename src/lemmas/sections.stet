@@ -1,0 +1,83 @@
+// Facts about sections and their totals.
+part of sections
+
+// Each level halves the number of sections, down to one and then none.
+pub proof fn place_has_a_section(at: Int, size: Int, level: Int) {
+  require 0 <= at < size <= 1 << 56, size.is_power_of_two(), level >= 0
+  claim if section_of(size, level) == 0 {
+    section_of(at, level) == 0
+  } else {
+    section_of(size, level).is_power_of_two()
+      and section_of(at, level) < section_of(size, level)
+      and section_of(size, level) + level <= size
+  }
+
+  claim section_of(size, level) <= 1 or section_of(size, level) % 2 == 0
+  decreases level
+
+  if level > 0 { place_has_a_section(at, size, level - 1) }
+  if section_of(size, level) > 1 { rules.half_is_power(section_of(size, level)) }
+}
+
+pub proof fn sections_shrink(at: Int, low: Int, high: Int) {
+  require at >= 0, 0 <= low <= high
+  claim section_of(at, high) <= section_of(at, low)
+  decreases high
+
+  if low < high { sections_shrink(at, low, high - 1) }
+}
+
+pub proof fn one_count_changes(counts: [Int], at: Int, count: Int, level: Int, section: Int) {
+  require 0 <= at < counts.size, section >= 0
+  claim total(counts.with_item_at(at, count), level, section)
+    == total(counts, level, section)
+      + if section_of(at, level) == section { count - counts[at] } else { 0 }
+  decreases max(level, 0)
+
+  if level <= 0 { return }
+  one_count_changes(counts, at, count, level - 1, 2 * section)
+  one_count_changes(counts, at, count, level - 1, 2 * section + 1)
+}
+
+// A section's total, counting match by match, and only those above `end`.
+pub spec fn total_above(counts: [Int], end: Int, level: Int, section: Int) -> Int {
+  if end <= 0 { return 0 }
+  total_above(counts, end - 1, level, section)
+    + if section_of(end - 1, level) == section { counts.get(end - 1) else 0 } else { 0 }
+}
+
+pub proof fn total_is_by_match(counts: [Int], level: Int, section: Int) {
+  require level >= 0, section >= 0
+  claim total(counts, level, section) == total_above(counts, counts.size, level, section)
+  decreases level
+
+  if level == 0 {
+    match_is_alone(counts, counts.size, section)
+    return
+  }
+
+  total_is_by_match(counts, level - 1, 2 * section)
+  total_is_by_match(counts, level - 1, 2 * section + 1)
+  halves_add_up(counts, counts.size, level, section)
+}
+
+proof fn match_is_alone(counts: [Int], end: Int, at: Int) {
+  require 0 <= end <= counts.size, at >= 0
+  claim total_above(counts, end, 0, at) == if at < end { counts[at] } else { 0 }
+}
+
+proof fn halves_add_up(counts: [Int], end: Int, level: Int, section: Int) {
+  require level >= 1, section >= 0
+  claim total_above(counts, end, level, section)
+    == total_above(counts, end, level - 1, 2 * section)
+      + total_above(counts, end, level - 1, 2 * section + 1)
+}
+
+pub proof fn total_is_small(counts: [Int], level: Int, section: Int) {
+  require level >= 0, section >= 0, every count in counts { 0 <= count <= 2 }
+  claim 0 <= total(counts, level, section) <= 2 * counts.size
+  claim if counts.all(count => count == 0) { total(counts, level, section) == 0 }
+
+  total_is_by_match(counts, level, section)
+  prove every end in 0..=counts.size { 0 <= total_above(counts, end, level, section) <= 2 * end }
+}
