@@ -3,6 +3,7 @@ import random
 import ./apart
 import ./bracket { Match }
 import ./clubs
+import ./limits
 import ./look_alikes
 import ./names
 import ./placing
@@ -25,10 +26,14 @@ pub fn make(entrants: [Player], number: Int) -> Draw uses nothing {
   claim terminates
   claim is_permutation(bracket.everyone_in(result.matches), entrants)
   claim result.number == number and result.withdrawn.is_empty() and not result.is_apart
+  claim limits.is_traditional(result.matches)
 
   var lots = random.new(number)
   var matches = placing.place(entrants, edit lots)
+  spec placed = matches
   clubs.separate(edit matches, edit lots)
+  prove limits.bye_counts(matches) == limits.bye_counts(placed)
+  prove limits.is_traditional(matches)
   proof rules.spread_by_match(matches)
   proof names.order_is_ignored(bracket.everyone_in(matches), entrants, [])
   insist_on_rules(matches, entrants, [])

@@ -1,16 +1,19 @@
 // Makes a first bracket by lot, with the seeds spread and the byes given out.
-part lemmas/placing
+part lemmas/placing, lemmas/tradition
 
 import random { Rng }
 import ./bracket { Match }
+import ./limits
 import ./players { Player }
 import ./rules
+import ./sections
 import ./seeding
 
 pub fn place(entrants: [Player], edit lots: Rng) -> List<Match> {
   require entrants.size >= 2
   proved require seeding.counts_up(entrants)
   claim rules.is_laid_out(result) and is_permutation(bracket.everyone_in(result), entrants)
+  claim limits.is_traditional(result)
 
   match_count = bracket.match_count(entrants.size)
   bye_count = 2 * match_count - entrants.size
@@ -24,6 +27,7 @@ pub fn place(entrants: [Player], edit lots: Rng) -> List<Match> {
   })
 
   proof dealing_keeps_rules(matches, lineup, order)
+  proof dealing_keeps_tradition(matches, lineup, order)
   proof dealing_keeps_players(matches, lineup, order)
   matches
 }
@@ -84,21 +88,24 @@ fn shuffle_between(edit lineup: [Player], start: Int, end: Int, edit lots: Rng) 
 // Returns who heads each match in the traditional layout, counting from 0 for the top seed.
 fn standard_order(match_count: Int) -> List<Int> {
   proved require match_count.is_power_of_two()
-  claim result.size == match_count and is_spread_order(result)
+  claim result.size == match_count and is_spread_order(result) and is_traditional_order(result)
 
   var order: List<Int> = [0]
   while order.size < match_count {
     invariant order.size.is_power_of_two() and order.size <= match_count and is_spread_order(order)
+    invariant is_traditional_order(order)
 
     var doubled = List<Int>()
     for at, leader in order {
       invariant is_doubled(doubled, order[..at], 2 * order.size)
+      invariant keeps_leaders_outside(doubled, order[..at])
 
       rival = 2 * order.size - 1 - leader
       doubled.extend(if at % 2 == 0 { [leader, rival] } else { [rival, leader] })
     }
 
     proof doubling_keeps_spread(order, doubled)
+    proof doubling_keeps_tradition(order, doubled)
     order = doubled
   }
 

@@ -8,7 +8,16 @@ pub spec fn is_ready(matches: [Match]) -> Bool {
 }
 
 pub spec fn is_redrawn(after: [Match], before: [Match]) -> Bool {
-  is_ready(after) and is_permutation(bracket.everyone_in(after), bracket.everyone_in(before))
+  is_ready(after)
+    and is_permutation(bracket.everyone_in(after), bracket.everyone_in(before))
+    and has_same_shape(after, before)
+}
+
+// The byes, and the seeds who head matches, are where they were.
+pub spec fn has_same_shape(after: [Match], before: [Match]) -> Bool {
+  after.size == before.size and every at, pair in after {
+    pair.first.seed == before[at].first.seed and pair.is_bye() == before[at].is_bye()
+  }
 }
 
 spec fn has_no_new_clash(after: [Match], before: [Match]) -> Bool {
@@ -43,7 +52,7 @@ spec fn is_trade(before: [Match], after: [Match], at: Int, other: Int) -> Bool {
 
 proof fn trade_keeps_layout(before: [Match], after: [Match], at: Int, other: Int) {
   require is_ready(before), is_trade(before, after, at, other)
-  claim rules.is_laid_out(after)
+  claim rules.is_laid_out(after) and has_same_shape(after, before)
 
   rules.seconds_are_weakest(before)
   prove after.size == before.size

@@ -81,3 +81,16 @@ pub proof fn total_is_small(counts: [Int], level: Int, section: Int) {
   total_is_by_match(counts, level, section)
   prove every end in 0..=counts.size { 0 <= total_above(counts, end, level, section) <= 2 * end }
 }
+
+pub proof fn half_has_the_same_sections(at: Int, level: Int) {
+  require level >= 0
+  claim section_of(at / 2, level) == section_of(at, level + 1)
+}
+
+// The levels that `are_even` leaves out have no sections.
+pub proof fn every_level_is_even(counts: [Int], level: Int) {
+  require are_even(counts), level >= 0
+  claim are_even_at(counts, level)
+
+  prove every high in 0..=level + 1 { section_of(counts.size, high) <= max(counts.size - high, 0) }
+}
