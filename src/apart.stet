@@ -4,14 +4,10 @@ import random { Rng }
 import ./bracket { Match }
 import ./players { Player }
 import ./sections { neighbor }
+import ./swaps { Side, Swap }
 import ./tally { Count, Tally }
 
 pub const max_players = 1024
-
-// Either two whole matches change places, or one player from each.
-type Movers = matches | players(from_a: Side, from_b: Side)
-type Side = first | second
-data Swap { a: Int, b: Int, movers: Movers }
 
 // A match, with each player as an index into the field.
 data Pair { first: Int, second: Int? }
@@ -29,17 +25,17 @@ type Search {
 // Returns a bracket that no single swap would better. The swaps are tried in an order that's drawn
 // by lot, so names and clubs play no part in which are made.
 pub fn improved(ordinary: [Match], edit lots: Rng) -> List<Match> {
-  var search = Search(ordinary), swaps = every_swap(ordinary.size)
-  lots.shuffle(edit swaps)
-  while search.try_each(swaps) {}
+  var search = Search(ordinary), candidates = every_swap(ordinary.size)
+  lots.shuffle(edit candidates)
+  while search.try_each(candidates) {}
   search.pairs.map(pair => as_match(pair, search.field))
 }
 
 fn every_swap(match_count: Int) -> List<Swap> {
-  var swaps = List<Swap>()
+  var candidates = List<Swap>()
   for a in 0..match_count {
     for b in 0..a {
-      swaps.extend([
+      candidates.extend([
         Swap { a, b, movers: :matches },
         Swap { a, b, movers: :players(:first, :first) },
         Swap { a, b, movers: :players(:first, :second) },
@@ -49,7 +45,7 @@ fn every_swap(match_count: Int) -> List<Swap> {
     }
   }
 
-  swaps
+  candidates
 }
 
 fn as_match(pair: Pair, field: [Player]) -> Match {
@@ -94,9 +90,9 @@ fn group_kept_at(at: Int, match_count: Int) -> Int {
 expect List.filled_by(8, at => group_kept_at(at, 8)) == [1, 8, 8, 4, 4, 8, 8, 2]
 
 // Makes each swap that betters the bracket within the limits, and returns whether there was one.
-fn Search.try_each(edit self, swaps: [Swap]) -> Bool {
+fn Search.try_each(edit self, candidates: [Swap]) -> Bool {
   var has_swapped = false
-  for swap in swaps {
+  for swap in candidates {
     (x, y) = @after(swap) else continue
     if @keeps_limits(swap.a, x, swap.b, y) and @is_better(swap.a, x, swap.b, y) {
       @put(swap.a, x)

@@ -21,3 +21,31 @@ pub proof fn top_seeds_have_the_ends(at: Int, match_count: Int) {
   if match_count > 2 { rules.half_is_power(match_count / 2) }
   top_seeds_have_the_ends(at / 2, match_count / 2)
 }
+
+// Whichever of their groups' matches the seeds head, they can't meet too early.
+pub proof fn groups_are_spread(matches: [Match]) {
+  require matches.size <= 1 << 56, matches.size.is_power_of_two()
+  require every at, pair in matches { suits_seeds(pair, at, matches.size) }
+  claim rules.firsts_are_spread(matches)
+
+  prove every a, pair in matches {
+    every b, other in matches {
+      if a != b { rules.are_apart(pair.first, a, other.first, b, matches.size) }
+    }
+  } by {
+    groups_meet_late(a, b, matches.size)
+    rules.meeting_is_a_round(a, b, matches.size)
+  }
+}
+
+proof fn groups_meet_late(a: Int, b: Int, match_count: Int) {
+  require match_count <= 1 << 56, match_count.is_power_of_two()
+  require 0 <= a < match_count, 0 <= b < match_count, a != b
+  claim rules.left_when_meeting(a, b, match_count)
+    <= max(group_at(a, match_count), group_at(b, match_count))
+  decreases match_count
+
+  rules.meeting_is_a_round(a, b, match_count)
+  rules.half_is_power(match_count)
+  if a / 2 != b / 2 { groups_meet_late(a / 2, b / 2, match_count / 2) }
+}
