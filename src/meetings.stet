@@ -3,6 +3,7 @@ part lemmas/meetings
 
 import ./bracket { Match }
 import ./players { Name }
+import ./sections
 
 // The round in which players from these two places would meet, counting from 1.
 pub spec fn round_of(a: Int, b: Int) -> Int {
