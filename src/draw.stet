@@ -3,6 +3,7 @@ import random
 import ./apart
 import ./bracket { Match }
 import ./clubs
+import ./counts
 import ./limits
 import ./look_alikes
 import ./names
@@ -45,9 +46,35 @@ pub data TooManyPlayers {}
 // Starts from the ordinary draw, and keeps clubmates apart in the later rounds too.
 pub fn make_apart(entrants: [Player], number: Int) -> Draw uses nothing {
   proved require rules.can_be_drawn(entrants)
+  claim never panics except ["deep recursion"]
+  claim terminates
+  claim fails == (entrants.size > 1024)
+  claim if succeeds {
+    is_permutation(bracket.everyone_in(result.matches), entrants)
+      and result.number == number
+      and result.withdrawn.is_empty()
+      and result.is_apart
+  }
+
+  spec usual = make(entrants, number).matches
+  claim if succeeds {
+    limits.are_kept(result.matches, usual) and apart.is_unbettered(result.matches, usual)
+  }
+
+  claim if succeeds {
+    if apart.is_unbettered(usual, usual) {
+      result.matches == usual
+    } else {
+      counts.is_better(result.matches, usual)
+    }
+  }
 
   if entrants.size > apart.max_players { fail TooManyPlayers {} }
   ordinary = make(entrants, number)
+  proof bracket.each_match_played_adds_one(ordinary.matches)
+  prove ordinary.matches.size <= 512 by {
+    if ordinary.matches.size > 512 { rules.powers_are_far_apart(512, ordinary.matches.size) }
+  }
 
   // Stream 0 has the ordinary draw's lots, and those from 1 up are for withdrawals.
   var lots = random.stream(number, -1)

@@ -2,10 +2,9 @@
 part of counts
 
 pub proof fn first_difference_decides(one: [Match], other: [Match], stage: Int) {
-  require 0 <= stage <= 1 << 56,
-    agree_before(one, other, stage),
-    count(one, stage) != count(other, stage)
-  claim is_better(one, other) == (count(one, stage) < count(other, stage))
+  require 0 <= stage <= 1 << 56, agree_before(one, other, stage)
+  claim count(one, stage) == count(other, stage)
+    or is_better(one, other) == (count(one, stage) < count(other, stage))
 }
 
 pub proof fn better_is_transitive(best: [Match], middle: [Match], worst: [Match]) {

@@ -19,6 +19,18 @@ pub proof fn place_has_a_section(at: Int, size: Int, level: Int) {
   if section_of(size, level) > 1 { rules.half_is_power(section_of(size, level)) }
 }
 
+// Until two places are in one section, each of their sections has a neighbor.
+pub proof fn places_have_neighbors(a: Int, b: Int, size: Int, level: Int) {
+  require 0 <= a < size, 0 <= b < size, size <= 1 << 56, size.is_power_of_two(), level >= 0
+  require section_of(a, level) != section_of(b, level)
+  claim section_of(size, level) % 2 == 0 and level < size
+  claim section_of(a, level) < section_of(size, level)
+    and section_of(b, level) < section_of(size, level)
+
+  place_has_a_section(a, size, level)
+  place_has_a_section(b, size, level)
+}
+
 pub proof fn sections_shrink(at: Int, low: Int, high: Int) {
   require at >= 0, 0 <= low <= high
   claim section_of(at, high) <= section_of(at, low)
@@ -93,4 +105,66 @@ pub proof fn every_level_is_even(counts: [Int], level: Int) {
   claim are_even_at(counts, level)
 
   prove every high in 0..=level + 1 { section_of(counts.size, high) <= max(counts.size - high, 0) }
+}
+
+pub spec fn after_move(counts: [Int], from: Int, to: Int) -> [Int] {
+  if not (0 <= from < counts.size and 0 <= to < counts.size) { return counts }
+  counts.with_item_at(from, counts[from] - 1).with_item_at(to, counts[to] + 1)
+}
+
+// Says whether a level stays even when one is taken from one match's count, and added to another's.
+pub proof fn level_after_move(counts: [Int], from: Int, to: Int, level: Int) {
+  require 0 <= from < counts.size, 0 <= to < counts.size, from != to, level >= 0
+  require counts.size <= 1 << 56, counts.size.is_power_of_two(), are_even(counts)
+  claim are_even_at(after_move(counts, from, to), level)
+    == stays_even(counts, level, section_of(from, level), section_of(to, level))
+
+  after = after_move(counts, from, to)
+  (left, joined) = (section_of(from, level), section_of(to, level))
+  every_level_is_even(counts, level)
+  place_has_a_section(from, counts.size, level)
+  place_has_a_section(to, counts.size, level)
+  prove every section in 0..section_of(counts.size, level) {
+    total(after, level, section)
+      == total(counts, level, section) - Int(section == left) + Int(section == joined)
+  } by {
+    one_count_changes(counts, from, counts[from] - 1, level, section)
+    one_count_changes(
+      counts.with_item_at(from, counts[from] - 1),
+      to,
+      counts[to] + 1,
+      level,
+      section,
+    )
+  }
+
+  if left == joined { return }
+  prove -1 <= total(counts, level, 2 * (left / 2)) - total(counts, level, 2 * (left / 2) + 1) <= 1
+  prove -1
+    <= total(counts, level, 2 * (joined / 2)) - total(counts, level, 2 * (joined / 2) + 1)
+    <= 1
+  prove if are_even_at(after, level) {
+    -1 <= total(after, level, 2 * (left / 2)) - total(after, level, 2 * (left / 2) + 1) <= 1
+      and -1
+        <= total(after, level, 2 * (joined / 2)) - total(after, level, 2 * (joined / 2) + 1)
+        <= 1
+  }
+}
+
+pub spec fn stays_even(counts: [Int], level: Int, left: Int, joined: Int) -> Bool {
+  if left == joined { return true }
+  if left / 2 == joined / 2 {
+    return total(counts, level, left) > total(counts, level, joined)
+  }
+
+  total(counts, level, left) >= total(counts, level, neighbor_of(left))
+    and total(counts, level, joined) <= total(counts, level, neighbor_of(joined))
+}
+
+pub proof fn sections_stay_merged(a: Int, b: Int, low: Int, high: Int) {
+  require 0 <= low <= high, section_of(a, low) == section_of(b, low)
+  claim section_of(a, high) == section_of(b, high)
+  decreases high
+
+  if low < high { sections_stay_merged(a, b, low, high - 1) }
 }
