@@ -58,7 +58,6 @@ pub fn improved(ordinary: [Match], edit lots: Rng) -> List<Match> {
   proof improving_is_bettering(ordinary, ordinary)
   var search = Search(ordinary), candidates = every_swap(ordinary.size)
   lots.shuffle(edit candidates)
-  prove lists_every_swap(candidates, ordinary.size)
   loop {
     invariant limits.are_kept(search.matches(), ordinary)
     invariant search.matches() == ordinary
@@ -92,10 +91,7 @@ fn every_swap(match_count: Size) -> List<Swap> {
 
   var candidates = List<Swap>()
   for a in 0..match_count {
-    invariant lists_every_swap(candidates, a)
-
     for b in 0..a {
-      invariant every swap in candidates { 0 <= swap.b < swap.a <= a }
       invariant every swap: Swap {
         if 0 <= swap.b < swap.a and (swap.a < a or (swap.a == a and swap.b < b)) {
           candidates.has(swap)
@@ -147,7 +143,6 @@ fn Search.new(matches: [Match]) -> Search {
     if player.club is some(club) { clubs.has(club) }
   }
 
-  prove numbers_clubs(club_of, field, clubs.size)
   members = List.filled_by(clubs.size, club => {
     Tally(pairs.map(pair => member_count(pair, club, club_of)))
   })
@@ -269,7 +264,6 @@ fn Search.put(edit self, at: Int, pair: Pair) {
   was = replace(edit @pairs[at], pair)
   involved = [was.first, was.second, pair.first, pair.second]
   for done, player in involved {
-    invariant @members.size == (old @members).size
     invariant every club, tally in @members {
       tally.counts()
         == if any i in 0..done {
@@ -438,7 +432,7 @@ fn Search.clubmates_in(self, level: Int, section: Int, pair: Pair) -> Int {
   claim 0 <= result <= 2048
 
   proof tally_has_members(self, pair.first)
-  proof tally_has_members(self, pair.second else pair.first)
+  proof tally_has_members(self, pair.second else pair.first)  // The same goes for an opponent.
   var count = 0
   if @club_of[pair.first] is some(club) { count += @members[club].total(level, section) }
   if pair.second is some(second) and @club_of[second] is some(club) {

@@ -34,7 +34,6 @@ pub fn make(entrants: [Player], number: Int) -> Draw uses nothing {
   spec placed = matches
   clubs.separate(edit matches, edit lots)
   prove limits.bye_counts(matches) == limits.bye_counts(placed)
-  prove limits.is_traditional(matches)
   proof rules.spread_by_match(matches)
   proof names.order_is_ignored(bracket.everyone_in(matches), entrants, [])
   insist_on_rules(matches, entrants, [])
@@ -72,9 +71,6 @@ pub fn make_apart(entrants: [Player], number: Int) -> Draw uses nothing {
   if entrants.size > apart.max_players { fail TooManyPlayers {} }
   ordinary = make(entrants, number)
   proof bracket.each_match_played_adds_one(ordinary.matches)
-  prove ordinary.matches.size <= 512 by {
-    if ordinary.matches.size > 512 { rules.powers_are_far_apart(512, ordinary.matches.size) }
-  }
 
   // Stream 0 has the ordinary draw's lots, and those from 1 up are for withdrawals.
   var lots = random.stream(number, -1)

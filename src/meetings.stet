@@ -18,8 +18,6 @@ fn round_between(a: Size, b: Size) -> Int {
 
   var round = 1, section_a = a, section_b = b
   while section_a != section_b {
-    invariant round - 1 + round_of(section_a, section_b) == round_of(a, b)
-
     round += 1
     section_a /= 2
     section_b /= 2
@@ -106,7 +104,6 @@ pub fn earliest_rounds(matches: [Match]) -> Map<Name, Int> {
         nearer_is_no_later(a / 2, above / 2, line / 2)
       }
 
-      prove are_both_in(matches, above, line, club)
       earliest[club] = min(earliest.get(club) else round, round)
     }
 

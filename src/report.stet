@@ -160,8 +160,6 @@ fn bye_lines(matches: [Match]) -> List<Text> {
 
   var lines = List<Text>()
   for meeting in 0..matches.size / 2 {
-    invariant every earlier in 0..meeting { lists_byes(lines, matches, 2 * earlier) }
-
     at = 2 * meeting
     if meetings.are_clubmates_with_byes(matches[at], matches[at + 1]) {
       lines.push(bye_line(at, matches[at].first, matches[at + 1].first))

@@ -34,9 +34,7 @@ pub fn Tally.new(counts: [Count]) -> Tally {
     invariant size == section_of(counts.size, levels.size)
     invariant every level, totals in levels { has_totals(totals, zeros, level) }
 
-    prove every section in 0..size { sections.total(zeros, levels.size, section) == 0 } by {
-      sections.total_is_small(zeros, levels.size, section)
-    }
+    prove every section in 0..size { sections.total(zeros, levels.size, section) == 0 }
 
     levels.push(List.filled(size, 0))
     size /= 2

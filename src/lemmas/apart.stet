@@ -67,10 +67,6 @@ proof fn tally_has_members(search: Search, index: Int) {
 
   club = search.club_of[index] else return
   prove counts_members(search.members[club], club, search.pairs, search.club_of)
-  prove every at, pair in search.pairs {
-    members_among(pair, club, search.club_of)
-      == counts.members_in(search.matches()[at], search.field[index].club)
-  }
 }
 
 proof fn improvement_keeps_limits(matches: [Match], start: [Match], swap: Swap) {

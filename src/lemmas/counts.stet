@@ -32,7 +32,6 @@ pub proof fn better_weighs_less(one: [Match], other: [Match]) {
     }
   } by {
     count_is_small(one, stage)
-    count_is_small(other, stage)
     weights_follow_counts(one, other, stage, 11)
   }
 }
@@ -52,7 +51,6 @@ proof fn weights_follow_counts(one: [Match], other: [Match], stage: Int, stages:
   if stages == 0 { return }
   weights_follow_counts(one, other, stage, stages - 1)
   count_is_small(one, stages - 1)
-  count_is_small(other, stages - 1)
 }
 
 proof fn count_is_small(matches: [Match], stage: Int) {
@@ -84,10 +82,6 @@ proof fn nobody_meets_late(pair: Match, at: Int, matches: [Match], end: Int, rou
   if end == 0 { return }
   nobody_meets_late(pair, at, matches, end - 1, round)
   meetings.round_is_by_section(at, end - 1, 9)
-  prove section_of(at, 9) == 0 and section_of(end - 1, 9) == 0 by {
-    unfold section_of(at, 9) 10
-    unfold section_of(end - 1, 9) 10
-  }
 }
 
 pub proof fn swap_changes_clashes(matches: [Match], swap: Swap) {
@@ -191,7 +185,6 @@ proof fn one_match_changes(matches: [Match], at: Int, newcomer: Match, end: Int,
   )
   meetings.round_is_mutual(at, last)
   pairs_are_mutual(matches[last], newcomer)
-  pairs_are_mutual(matches[last], matches[at])
 }
 
 proof fn two_matches_change(matches: [Match], a: Int, x: Match, b: Int, y: Match, rounds: Rounds) {
@@ -209,7 +202,7 @@ proof fn two_matches_change(matches: [Match], a: Int, x: Match, b: Int, y: Match
         0
       }
 
-  one_match_changes(matches, a, x, matches.size, rounds)
+  one_match_changes(matches, a, x, matches.size, rounds)  // First x comes in, and then y.
   one_match_changes(matches.with_item_at(a, x), b, y, matches.size, rounds)
   one_opponent_changes(y, b, matches, matches.size, rounds, a, x)
   one_opponent_changes(matches[b], b, matches, matches.size, rounds, a, x)
@@ -242,7 +235,6 @@ proof fn opponents_are_a_section(pair: Match, at: Int, matches: [Match], level: 
   section = neighbor_of(section_of(at, level))
   opponents_by_match(pair, at, matches, matches.size, level)
   sections.total_is_by_match(members_by_match(matches, pair.first.club), level, section)
-  sections.total_is_by_match(members_by_match(matches, pair.second?.club), level, section)
   sections.total_is_small(members_by_match(matches, none), level, section)
 }
 
@@ -267,8 +259,6 @@ proof fn opponents_by_match(pair: Match, at: Int, matches: [Match], end: Int, le
   opponents_by_match(pair, at, matches, end - 1, level)
   meetings.round_is_by_section(at, end - 1, level)
   meetings.round_is_by_section(at, end - 1, level + 1)
-  prove (round_of(at, end - 1) == level + 2)
-    == (section_of(end - 1, level) == neighbor_of(section_of(at, level)))
 }
 
 // This is for a round before the one in which the two places meet.
@@ -295,9 +285,9 @@ pub proof fn swap_changes_early_round(matches: [Match], swap: Swap, level: Int) 
   meetings.round_is_by_section(swap.b, swap.a, level + 1)
   two_matches_change(matches, swap.a, x, swap.b, y, Rounds { first: level + 2, last: level + 2 })
   opponents_are_a_section(x, swap.a, matches, level)
-  opponents_are_a_section(y, swap.b, matches, level)
-  opponents_are_a_section(matches[swap.a], swap.a, matches, level)
-  opponents_are_a_section(matches[swap.b], swap.b, matches, level)
+  opponents_are_a_section(y, swap.b, matches, level)                // x and y are the newcomers.
+  opponents_are_a_section(matches[swap.a], swap.a, matches, level)  // x replaces this match,
+  opponents_are_a_section(matches[swap.b], swap.b, matches, level)  // and y replaces this one.
 }
 
 // If a swap changes no count before the round in which its two places meet, it changes none at all.
@@ -309,7 +299,6 @@ pub proof fn swap_changes_no_late_round(matches: [Match], swap: Swap, level: Int
 
   after = swaps.made(matches, swap)
   meetings.round_is_by_section(swap.a, swap.b, level + 1)
-  prove count(after, 0) == count(matches, 0)
   prove every stage: Int {
     if stage >= level + 2 and agree_before(after, matches, stage) {
       count(after, stage) == count(matches, stage)
@@ -332,7 +321,6 @@ proof fn earlier_rounds_agree(one: [Match], other: [Match], last: Int) {
   rounds_add_up(other, other.size, max(last, 2))
   if last == 1 { return }
   earlier_rounds_agree(one, other, last - 1)
-  prove count(one, last) == count(other, last)
 }
 
 proof fn rounds_add_up(matches: [Match], end: Int, last: Int) {
@@ -417,7 +405,4 @@ proof fn gains_cancel(matches: [Match], a: Int, x: Match, b: Int, y: Match, end:
   meetings.round_is_by_section(a, b, last - 1)
   meetings.round_is_by_section(a, end - 1, last - 1)
   meetings.round_is_by_section(b, end - 1, last - 1)
-  other = matches[end - 1]
-  prove pairs_between(x, other) + pairs_between(y, other)
-    == pairs_between(matches[a], other) + pairs_between(matches[b], other)
 }

@@ -17,8 +17,6 @@ pub proof fn top_seeds_have_the_ends(at: Int, match_count: Int) {
   decreases match_count
 
   if match_count == 1 { return }
-  rules.half_is_power(match_count)
-  if match_count > 2 { rules.half_is_power(match_count / 2) }
   top_seeds_have_the_ends(at / 2, match_count / 2)
 }
 
@@ -46,6 +44,5 @@ proof fn groups_meet_late(a: Int, b: Int, match_count: Int) {
   decreases match_count
 
   rules.meeting_is_a_round(a, b, match_count)
-  rules.half_is_power(match_count)
   if a / 2 != b / 2 { groups_meet_late(a / 2, b / 2, match_count / 2) }
 }

@@ -21,5 +21,4 @@ pub proof fn round_is_by_section(a: Int, b: Int, level: Int) {
   if level == 0 { return }
   round_is_by_section(a / 2, b / 2, level - 1)
   sections.half_has_the_same_sections(a, level - 1)
-  sections.half_has_the_same_sections(b, level - 1)
 }

@@ -28,7 +28,6 @@ pub proof fn places_have_neighbors(a: Int, b: Int, size: Int, level: Int) {
     and section_of(b, level) < section_of(size, level)
 
   place_has_a_section(a, size, level)
-  place_has_a_section(b, size, level)
 }
 
 pub proof fn sections_shrink(at: Int, low: Int, high: Int) {
@@ -91,7 +90,6 @@ pub proof fn total_is_small(counts: [Int], level: Int, section: Int) {
   claim if counts.all(count => count == 0) { total(counts, level, section) == 0 }
 
   total_is_by_match(counts, level, section)
-  prove every end in 0..=counts.size { 0 <= total_above(counts, end, level, section) <= 2 * end }
 }
 
 pub proof fn half_has_the_same_sections(at: Int, level: Int) {
@@ -121,14 +119,13 @@ pub proof fn level_after_move(counts: [Int], from: Int, to: Int, level: Int) {
 
   after = after_move(counts, from, to)
   (left, joined) = (section_of(from, level), section_of(to, level))
-  every_level_is_even(counts, level)
   place_has_a_section(from, counts.size, level)
   place_has_a_section(to, counts.size, level)
   prove every section in 0..section_of(counts.size, level) {
     total(after, level, section)
       == total(counts, level, section) - Int(section == left) + Int(section == joined)
   } by {
-    one_count_changes(counts, from, counts[from] - 1, level, section)
+    one_count_changes(counts, from, counts[from] - 1, level, section)  // It leaves, then arrives.
     one_count_changes(
       counts.with_item_at(from, counts[from] - 1),
       to,
@@ -139,16 +136,6 @@ pub proof fn level_after_move(counts: [Int], from: Int, to: Int, level: Int) {
   }
 
   if left == joined { return }
-  prove -1 <= total(counts, level, 2 * (left / 2)) - total(counts, level, 2 * (left / 2) + 1) <= 1
-  prove -1
-    <= total(counts, level, 2 * (joined / 2)) - total(counts, level, 2 * (joined / 2) + 1)
-    <= 1
-  prove if are_even_at(after, level) {
-    -1 <= total(after, level, 2 * (left / 2)) - total(after, level, 2 * (left / 2) + 1) <= 1
-      and -1
-        <= total(after, level, 2 * (joined / 2)) - total(after, level, 2 * (joined / 2) + 1)
-        <= 1
-  }
 }
 
 pub spec fn stays_even(counts: [Int], level: Int, left: Int, joined: Int) -> Bool {

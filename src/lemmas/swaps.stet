@@ -12,8 +12,6 @@ pub proof fn only_allowed_swaps_keep_limits(matches: [Match], ordinary: [Match],
   // Otherwise someone who had to play would now have a bye.
   (resting, playing) = if matches[swap.a].is_bye() { (swap.a, swap.b) } else { (swap.b, swap.a) }
   rested = made(matches, swap)[resting].first
-  prove made(matches, swap)[resting].is_bye() and matches[playing].has(rested)
-  prove limits.has_bye(made(matches, swap), rested)
   prove limits.has_bye(matches, rested)
   bracket.everyone_has_a_match(matches)
   names.player_is_there_once(rested, bracket.everyone_in(matches))
@@ -31,12 +29,10 @@ pub proof fn allowed_swap_keeps_limits(matches: [Match], ordinary: [Match], swap
   swap_keeps_byes(matches, swap)
   swap_keeps_order(matches, swap)
   swap_keeps_clashes_forced(matches, swap)
-  prove limits.is_traditional(after)
   limits.groups_are_spread(after)
   rules.spread_by_match(after)
   seeding.order_is_ignored(bracket.everyone_in(after), bracket.everyone_in(matches))
   names.order_is_ignored(bracket.everyone_in(after), bracket.everyone_in(matches), [])
-  prove rules.is_valid(after, [])
 }
 
 proof fn swap_keeps_players(matches: [Match], swap: Swap) {
@@ -84,15 +80,6 @@ proof fn swap_keeps_byes(matches: [Match], swap: Swap) {
   claim every player: Player {
     limits.has_bye(made(matches, swap), player) == limits.has_bye(matches, player)
   }
-
-  allowed_swap_is_exchange(matches, swap)
-  prove every pair in made(matches, swap) {
-    if pair.is_bye() { matches.has(pair) }
-  }
-
-  prove every pair in matches {
-    if pair.is_bye() { made(matches, swap).has(pair) }
-  }
 }
 
 proof fn swap_keeps_order(matches: [Match], swap: Swap) {
@@ -110,10 +97,6 @@ proof fn exchange_keeps_byes_in_order(after: [Match], before: [Match], a: Int, b
     rules.is_right_size(before),
     rules.byes_are_in_order(before)
   claim rules.is_right_size(after) and rules.byes_are_in_order(after)
-
-  prove every pair in after {
-    if pair.is_bye() { before.has(pair) }
-  }
 }
 
 // A club that's in every match can only leave one by clashing in another.
@@ -126,14 +109,9 @@ proof fn swap_keeps_clashes_forced(matches: [Match], swap: Swap) {
   after = made(matches, swap)
   (was_x, was_y, x, y) = (matches[swap.a], matches[swap.b], after[swap.a], after[swap.b])
   prove Int(x.is_clash()) + Int(y.is_clash()) <= Int(was_x.is_clash()) + Int(was_y.is_clash())
-  allowed_swap_is_exchange(matches, swap)
   clash = matches.first_where(pair => pair.is_clash()) else return
   club = clash.first.club else return
   prove rules.is_everywhere(matches, club)
-  prove every pair in matches {
-    if pair.is_clash() { pair.first.club == club }
-  }
 
   prove (x.has_club(club) and y.has_club(club)) or (x == was_y and y == was_x)
-  prove rules.is_everywhere(after, club)
 }

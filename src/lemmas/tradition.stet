@@ -22,13 +22,6 @@ proof fn doubling_keeps_tradition(order: [Int], doubled: [Int]) {
   require is_doubled(doubled, order, 2 * order.size), keeps_leaders_outside(doubled, order)
   claim is_traditional_order(doubled)
 
-  prove every at, leader in doubled {
-    limits.group_at(at, doubled.size) / 2 <= leader < limits.group_at(at, doubled.size)
-  } by {
-    prove doubled[2 * (at / 2) + at / 2 % 2] == order[at / 2]
-    cases at % 4
-  }
-
   prove every cut in 0..=doubled.size {
     every level in 0..doubled.size { sections.are_even_at(below(doubled, cut), level) }
   } by {
@@ -52,10 +45,6 @@ proof fn doubling_keeps_level_even(order: [Int], doubled: [Int], cut: Int, level
         - sections.total(below(doubled, cut), level, 2 * section + 1)
       <= 1
   } by {
-    prove -1
-      <= sections.total(halved, level - 1, 2 * section)
-        - sections.total(halved, level - 1, 2 * section + 1)
-      <= 1
     doubled_total(order, doubled, cut, level - 1, 2 * section)
     doubled_total(order, doubled, cut, level - 1, 2 * section + 1)
   }
@@ -75,12 +64,7 @@ proof fn doubled_total(order: [Int], doubled: [Int], cut: Int, level: Int, secti
 
   decreases level
 
-  if level == 0 {
-    prove min(doubled[2 * section], doubled[2 * section + 1]) == order[section]
-    prove sections.total(below(doubled, cut), 1, section)
-      == Int(doubled[2 * section] < cut) + Int(doubled[2 * section + 1] < cut)
-    return
-  }
+  if level == 0 { return }
 
   doubled_total(order, doubled, cut, level - 1, 2 * section)
   doubled_total(order, doubled, cut, level - 1, 2 * section + 1)
@@ -102,11 +86,7 @@ proof fn dealing_keeps_tradition(matches: [Match], lineup: [Player], order: [Int
   prove every at, pair in matches { limits.suits_seeds(pair, at, matches.size) } by {
     group = limits.group_at(at, order.size)
     limits.group_is_a_power(at, order.size)
-    prove group / 2 <= order[at] < group
     prove splits_at(lineup, group, seed_count)
-    if group > 1 {
-      rules.half_is_power(group)
-      prove splits_at(lineup, group / 2, seed_count)
-    }
+    if group > 1 { prove splits_at(lineup, group / 2, seed_count) }
   }
 }
