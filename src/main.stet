@@ -40,6 +40,7 @@ fn shown(take drawn: Draw) -> Outcome { Outcome { printout: report.of_draw(drawn
 fn make(list: cli.File, options: Make) -> Outcome {
   claim before draw.make(_, number) { number == options.number }
   claim before draw.make_apart(_, number) { options.apart and number == options.number }
+  claim if succeeds { result.drawn.is_apart == options.apart }
 
   file = io.read(list.path())
   field = entrants.read(file) catch e {
