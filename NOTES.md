@@ -21,7 +21,8 @@ None.
 8. No bracket with look-alike clubs or names is printed without a warning that names them.
 9. Nobody is withdrawn on a name that only looks like theirs.
 10. A new `--apart` draw keeps the limits in README.md, and no single swap within them would better
-    it. It's never worse than the ordinary draw, and is that very bracket if no swap would better it.
+    it. It's never worse than the ordinary draw, and is that very bracket if no swap would better
+    it.
 11. An `--apart` printout never says that clubmates meet later than they can, and lists every
     second-round match between clubmates with byes.
 
@@ -55,8 +56,8 @@ None.
 - If there are more seeds than first-round matches, the extra ones are drawn like unseeded players.
 - Where several swaps would better an `--apart` draw, the number decides, so nobody is favored for
   how their name or club is spelled.
-- A withdrawal from an `--apart` draw moves exactly those whom it would move in an ordinary draw with
-  that bracket, number and earlier withdrawals. So it may leave a bracket that a swap would better.
+- A withdrawal from an `--apart` draw moves exactly those whom it would move in an ordinary draw
+  with that bracket, number and earlier withdrawals. So a swap may better what it leaves.
 - An early round is named for its number of lines, as in R16. From 16,384 up that's R16K, and so on.
 - A revised draw isn't a fresh draw of those who are left. To reproduce it, repeat the same
   withdrawals in the same order.
