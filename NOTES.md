@@ -1,14 +1,17 @@
 # Notes
 
 ## Open questions about the spec
-None.
+- A reserve is to have the leaver's opponent or bye, but that can break rule 5. The reserve may be
+  the opponent's clubmate, or the leaver's going may let two other clubmates be parted. In just those
+  cases rule 5 wins: the reserve is accepted, and players are swapped as after any withdrawal. Would
+  you rather have such a reserve refused, or have the clash stand?
 
 ## Rules that must always hold
-1. With or without `--apart`, the same entrants, number and run of withdrawals always give the same
-   draw, however the list is ordered, and in every later version.
-2. Everyone who entered and hasn't withdrawn is in the bracket exactly once, and nobody who has
-   withdrawn is. The bracket is the smallest power of two that holds them, and no match is between
-   two byes.
+1. With or without `--apart`, the same entrants, number and run of withdrawals and reserves always
+   give the same draw, however the list is ordered, and in every later version.
+2. Everyone who entered or came in as a reserve, and hasn't withdrawn, is in the bracket exactly
+   once, and nobody who has withdrawn is. The bracket is the smallest power of two that holds them,
+   and no match is between two byes.
 3. Nobody has a bye while a higher seed has to play.
 4. The top two seeds can meet only in the final, the top four no earlier than the semifinals, and
    so on.
@@ -25,6 +28,9 @@ None.
     it.
 11. An `--apart` printout never says that clubmates meet later than they can, and lists every
     second-round match between clubmates with byes.
+12. A reserve is unseeded, never replaces a seed, and never has the name of anyone who's playing or
+    has withdrawn. They take the leaver's line and nobody moves, unless that would break rule 5.
+13. A refused command leaves the saved draw as it was.
 
 ## Other rules that a user would notice
 - Names and clubs match whatever their case, spacing or invisible characters. Accents and
@@ -37,7 +43,8 @@ None.
 - A warning gives each spelling once, as the draw holds it, in code point order. Clubs come before
   names, and then lines go by their first spelling. Withdrawn players don't count, and a refused
   command gives no warning. Spellings with nothing but marks, such as ? and -, look alike.
-- A club is printed as its alphabetically first member spelled it.
+- A club is printed as its alphabetically first member in the list spelled it. A reserve's spelling
+  is used only if nobody in the bracket, the leaver included, is in that club.
 - A name with ( or [ in it is quoted in the bracket, so it can't pass for a bye, a seed or a club.
   An entrant named "Bye" is a player like any other.
 - Two entrants can't share a name, even in different clubs, since a withdrawal goes by name.
@@ -60,7 +67,7 @@ None.
   with that bracket, number and earlier withdrawals. So a swap may better what it leaves.
 - An early round is named for its number of lines, as in R16. From 16,384 up that's R16K, and so on.
 - A revised draw isn't a fresh draw of those who are left. To reproduce it, repeat the same
-  withdrawals in the same order.
+  withdrawals and reserves in the same order.
 - Seeds move up in rank, and change match only if they must. So the new top seed may not be at the
   top of the page. No unseeded player becomes a seed.
 - A withdrawal needn't move the fewest players possible.
@@ -69,8 +76,11 @@ None.
 - `make --save` refuses a file that exists, unless it holds exactly the same draw.
 - If a name to withdraw is nobody's, playing or withdrawn, the refusal suggests everyone in the
   bracket whose name looks like it, in code point order.
-- Neither of the last two players can withdraw, and a withdrawal can't be undone. To go back, make
-  the draw again in a new file, and repeat the other withdrawals.
+- Neither of the last two players can withdraw without a reserve, and a withdrawal can't be undone.
+  To go back, make the draw again in a new file, and repeat the other withdrawals.
+- A reserve whose name or club only looks like another is accepted, with the usual warning.
+- If a reserve could be refused for several reasons, the first of these is given: the leaver's name,
+  a name or club that a list would refuse, a leaver who's a seed, and a name that's taken.
 - A saved draw that was edited is accepted if it keeps rules 2 to 5. It isn't compared with its
   number, or held to the limits of `--apart`, even the 1,024 players. Its clubs are matched as a
   list's are, so one that's all spaces is no club. No name may be blank, or be in it twice, even
