@@ -132,15 +132,31 @@ fn read_player(row: [Text], columns: Columns, line: Size) -> Player {
   claim if succeeds { names.has_no_blank(result) }
 
   if row.size != columns.count { fail csv.ParseError { line, kind: :wrong_cell_count } }
-  name = filled(row[columns.name]) else fail ListError.bad_name(line)
-  var player = Player { name: Name.of(name) else fail ListError.bad_name(line) }
-  if filled(row[columns.club]) is some(club) {
-    player.club = Name.of(club) else fail ListError.bad_club(line)
+  var player = read_unseeded(row[columns.name], row[columns.club]) catch e {
+    fail if e == :bad_name { ListError.bad_name(line) } else { ListError.bad_club(line) }
   }
 
   if filled(row[columns.seed]) is some(digits) {
     number = digits.to_int() else fail ListError.bad_seed(line)
     player.seed = Seed.of(number) else fail ListError.bad_seed(line)
+  }
+
+  player
+}
+
+pub table CellError | message: Str {
+  bad_name          | "name is blank, isn't UTF-8 or has a control character"
+  bad_club          | "club isn't UTF-8 or has a control character"
+}
+
+// Reads a name and a club, whether they're in a list or were typed for a reserve.
+pub fn read_unseeded(name_cell: [u8], club_cell: [u8]) -> Player {
+  claim if succeeds { names.has_no_blank(result) and result.seed is none }
+
+  name = filled(name_cell.utf8() else fail CellError.bad_name) else fail CellError.bad_name
+  var player = Player { name: Name.of(name) else fail CellError.bad_name }
+  if filled(club_cell.utf8() else fail CellError.bad_club) is some(club) {
+    player.club = Name.of(club) else fail CellError.bad_club
   }
 
   player

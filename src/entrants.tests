@@ -96,3 +96,30 @@ test "a cell may be wrapped over several lines" {
   expect read(wrapped.join("\n"))
     == [Player { name: "Ames, Al", club: "North End", seed: 1 }, Player { name: "Bo" }]
 }
+
+test "a name and a club by themselves are read or refused just as in a list" {
+  cells: List<Str> = [
+    "Al",
+    " Bo \t Lee\n",
+    "Ames, Al",
+    "(bye)",
+    "Zoe\u{308}",
+    "",
+    " \u{a0}\u{200b}",
+    "A\u{7}l",
+    "\u{202e}Al",
+  ]
+  (name, club) = (each(cells), each(cells))
+  listed = read_rows("\"{name}\",\"{club}\",1\n~,,\n") catch e {
+    expect read_unseeded(name, club) fails CellError
+    return
+  }
+
+  expect read_unseeded(name, club) == Player { ..listed[0], seed: none }
+}
+
+test "a name or a club that isn't UTF-8 is refused" {
+  latin1: List<u8> = ['Z', 'o', 0xeb]
+  expect read_unseeded(latin1, "East") fails CellError.bad_name
+  expect read_unseeded("Al", latin1) fails CellError.bad_club
+}
