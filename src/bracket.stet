@@ -28,6 +28,13 @@ pub fn Match.players(self) -> List<Player> {
   if @second is some(second) { [@first, second] } else { [@first] }
 }
 
+pub fn Match.replacing(self, leaver: Player, reserve: Player) -> Match {
+  Match {
+    first: @first.replacing(leaver, reserve),
+    second: @second.map(second => second.replacing(leaver, reserve)),
+  }
+}
+
 pub spec fn everyone_in(matches: [Match]) -> [Player] {
   matches.flat_map(pair => if pair.second is some(second) {
     [pair.first, second]

@@ -79,7 +79,13 @@ pub fn make_apart(entrants: [Player], number: Int) -> Draw uses nothing {
   Draw { number, is_apart: true, matches }
 }
 
-pub type WithdrawalError = not_entered(similar: List<Name>) | already_withdrawn | last_two
+pub type WithdrawalError =
+  | not_entered(similar: List<Name>)
+  | already_withdrawn
+  | last_two
+  | reserve_for_seed
+  | reserve_is_playing
+  | reserve_has_withdrawn
 
 pub fn WithdrawalError.message(self) -> Text {
   match self {
@@ -88,6 +94,9 @@ pub fn WithdrawalError.message(self) -> Text {
       "nobody in the draw has that name. Did you mean {players.quoted(similar, " or ")}?"
     :already_withdrawn => "they have already withdrawn"
     :last_two => "only two players are left, so the other wins without playing"
+    :reserve_for_seed => "a reserve can't take a seed's place"
+    :reserve_is_playing => "someone with the reserve's name is already in the draw"
+    :reserve_has_withdrawn => "someone with the reserve's name has already withdrawn"
   }
 }
 
@@ -136,8 +145,7 @@ pub fn Draw.without(self, leaver: Player) -> Draw uses nothing {
   remaining = players.remaining(leaver, bracket.players_in(@matches))
   if remaining.size < 2 { fail WithdrawalError.last_two }
 
-  // Each withdrawal has lots of its own, which also come from the organizer's number.
-  var lots = random.stream(@number, @withdrawn.size + 1)
+  var lots = @next_lots()
   proof rules.spread_by_match(@matches)
   proof names.player_is_there_once(leaver, bracket.everyone_in(@matches))
   var matches = revising.without(leaver, @matches, edit lots)
@@ -157,6 +165,33 @@ pub fn Draw.without(self, leaver: Player) -> Draw uses nothing {
   insist_on_rules(matches, remaining, withdrawn)
   Draw { number: @number, is_apart: @is_apart, withdrawn, matches }
 }
+
+// Gives the leaver's line to a reserve. Nobody moves, unless clubmates would then meet who could be
+// kept apart.
+pub fn Draw.with_reserve(self, leaver: Player, entrant: Player) -> Draw uses nothing {
+  require bracket.players_in(@matches).has(leaver)
+  proved require entrant.seed is none and names.has_no_blank(entrant)
+
+  if leaver.seed is not none { fail WithdrawalError.reserve_for_seed }
+  key = players.key(entrant.name)
+  everyone = bracket.players_in(@matches)
+  if everyone.any(player => players.key(player.name) == key) {
+    fail WithdrawalError.reserve_is_playing
+  }
+
+  if @withdrawn.any(gone => players.key(gone) == key) { fail WithdrawalError.reserve_has_withdrawn }
+
+  reserve = names.spelled_as_in(everyone, entrant)
+  var matches = @matches.map(pair => pair.replacing(leaver, reserve))
+  var lots = @next_lots()
+  clubs.separate(edit matches, edit lots)
+  withdrawn = @withdrawn + [leaver.name]
+  insist_on_rules(matches, everyone.map(player => player.replacing(leaver, reserve)), withdrawn)
+  Draw { number: @number, is_apart: @is_apart, withdrawn, matches }
+}
+
+// Each withdrawal has lots of its own, which also come from the organizer's number.
+fn Draw.next_lots(self) -> random.Rng { random.stream(@number, @withdrawn.size + 1) }
 
 // Takes back a draw that was saved, which someone may have edited since.
 pub fn restore(

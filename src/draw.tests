@@ -122,3 +122,83 @@ test "a withdrawal from an --apart draw moves those whom it would in an ordinary
     expect drawn.matches == ordinary.matches and drawn.is_apart and not ordinary.is_apart
   }
 }
+
+// `field` has the reserve in it, and `fewest` is how many clashes it forces.
+fn expect_reserve_placed(before: Draw, leaver: Player, field: [Player], fewest: Int) -> Draw {
+  reserve = field.last() else panic("the reserve is the last to come")
+  after = before.with_reserve(leaver, reserve)
+  expect model.keeps_limits(after.matches, field) and model.clash_count(after.matches) == fewest
+  expect after.withdrawn == before.withdrawn + [leaver.name] and after.is_apart == before.is_apart
+  still = model.with_line_taken(before.matches, leaver, reserve)
+  if model.clash_count(still) == fewest {
+    expect after.matches == still
+  } else {
+    // One swap ends a new clash, and another may end an old one. The reserve counts as moved.
+    expect moved_count(before, after) <= 5
+  }
+
+  after
+}
+
+test "in any small field, a reserve takes the leaver's line unless clubmates could be parted" {
+  set_time_limit(120s)
+  size = each(2..=6)
+  seed_count = each(0..size)
+  legal = model.legal_pairings(model.field("-".repeat(size), seed_count))
+  for number, clubs in model.every_club_list(size + 1) {
+    everyone = model.field(clubs, seed_count)  // The last of them is the reserve.
+    before = make(everyone[..size], number)
+    for leaver in everyone[seed_count..size] {
+      field = field_without(everyone, leaver)
+      _ = expect_reserve_placed(before, leaver, field, model.fewest_clashes(field, legal))
+    }
+  }
+}
+
+test "as players leave and reserves come in, the rules hold, alike with or without --apart" (
+  size: FieldSize,
+  club_count: ClubCount,
+  number: Int,
+) {
+  var rng = random.new(number)
+  everyone = model.field_by_lot(size + 12, "aab-c"[..club_count], rng.below(size + 1), edit rng)
+  var field = copy everyone[..size]
+  var drawn = make_apart(field, number)
+  var ordinary = restore(number, false, [], drawn.matches)
+  for reserve in everyone[size..] {
+    leaver = field[rng.below(field.size)]
+    if leaver.seed is none {
+      field = field_without(field, leaver) + [reserve]
+      drawn = expect_reserve_placed(drawn, leaver, field, model.forced_clashes(field))
+      ordinary = ordinary.with_reserve(leaver, reserve)
+    } else {
+      expect drawn.with_reserve(leaver, reserve) fails WithdrawalError.reserve_for_seed
+      if field.size == 2 { continue }
+      field = field_without(field, leaver)
+      drawn = drawn.without(leaver)
+      ordinary = ordinary.without(leaver)
+    }
+
+    expect drawn.matches == ordinary.matches and not ordinary.is_apart
+  }
+}
+
+test "a reserve can't have the name of anyone who is playing or has withdrawn" {
+  field = model.field("----", 0)
+  drawn = make(field, 1).without(field[0])
+  expect drawn.with_reserve(field[1], Player {
+    name: each("P002", "p003", "P00\u{ad}4"),
+  }) fails WithdrawalError.reserve_is_playing
+
+  expect drawn.with_reserve(field[1], Player {
+    name: "p001",
+  }) fails WithdrawalError.reserve_has_withdrawn
+}
+
+test "a reserve's club is spelled as in the bracket, even if only the leaver was in it" {
+  field = model.field("abc-", 0)
+  drawn = make(field, 1).without(field[2])
+  (typed, spelled) = each(("A", "a"), ("B", "b"), ("C", "C"))
+  revised = drawn.with_reserve(field[0], Player { name: "Al", club: "{typed}" })
+  expect revised.player_named("Al").club == spelled
+}

@@ -46,6 +46,13 @@ pub fn places(matches: [Match]) -> Map<Text, Int> {
   found
 }
 
+// The bracket with the reserve written on the leaver's line, and nothing else changed.
+pub fn with_line_taken(take matches: List<Match>, leaver: Player, reserve: Player) -> List<Match> {
+  edit pair = matches[places(matches)[leaver.name]]
+  if pair.first.name == leaver.name { pair.first = reserve } else { pair.second = reserve }
+  matches
+}
+
 pub fn holds_everyone_once(matches: [Match], entrants: [Player]) -> Bool {
   matches.size.count_ones() == 1
     and matches.size < entrants.size

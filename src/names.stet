@@ -100,6 +100,14 @@ pub fn standardized(field: [Player]) -> List<Player> {
   with_one_spelling_per_club(sorted)
 }
 
+// Returns the newcomer with their club spelled as the field spells it, if anyone there is in it.
+pub fn spelled_as_in(field: [Player], newcomer: Player) -> Player {
+  key = players.key(newcomer.club else return newcomer)
+  clubmate = field.first_where(player => player.club is some(club) and players.key(club) == key)
+    else return newcomer
+  Player { ..newcomer, club: clubmate.club }
+}
+
 spec fn is_respelling(after: Player, before: Player) -> Bool {
   after.name == before.name
     and after.seed == before.seed

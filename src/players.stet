@@ -34,6 +34,11 @@ pub fn Player.after_withdrawal_of(self, leaver: Player) -> Player {
   if own > leaver.rank() { Player { ..self, seed: own - 1 } } else { self }
 }
 
+// Returns whoever is on this player's line once a reserve has come in.
+pub fn Player.replacing(self, leaver: Player, reserve: Player) -> Player {
+  if self == leaver { reserve } else { self }
+}
+
 // Everyone but the leaver, with the lower seeds moved up.
 pub spec fn left_after(leaver: Player, field: [Player]) -> [Player] {
   field.filter(player => player != leaver).map(player => player.after_withdrawal_of(leaver))
