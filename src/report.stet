@@ -15,11 +15,12 @@ pub fn of_draw(drawn: Draw) -> Text {
 }
 
 // Says who has to be told of a change, and then shows the revised draw.
-pub fn of_withdrawal(leaver: Player, before: Draw, after: Draw) -> Text {
+pub fn of_withdrawal(leaver: Player, before: Draw, after: Draw, reserve: Player? = none) -> Text {
   claim result.ends_with(on_clubmates(after))
   claim result.ends_with(of_draw(after))
 
   var text = "{label(leaver)} has withdrawn.\n"
+  if reserve is some(player) { text.add("{label(player)} comes in as a reserve.\n") }
   has_lower_seeds = bracket.players_in(before.matches)
     .any(player => player.seed is some(seed) and seed > leaver.rank())
   if has_lower_seeds { text.add("The seeds below move up one.\n") }
@@ -27,7 +28,7 @@ pub fn of_withdrawal(leaver: Player, before: Draw, after: Draw) -> Text {
     text.add("The bracket is now half the size, so the matches have new numbers.\n")
   }
 
-  [text, changes(before.matches, after.matches), of_draw(after)].join("\n")
+  [text, changes(before.matches, after.matches, reserve), of_draw(after)].join("\n")
 }
 
 // Returns a line for each group of clubs that look alike, and then for each group of names.
@@ -59,12 +60,13 @@ fn warnings_of(kind: Str, spellings: [Name]) -> List<Text> {
     .map(group => "these {kind} look alike, but count as different: {players.quoted(group, ", ")}")
 }
 
-// Lists everyone whose match or opponent has changed.
-fn changes(before: [Match], after: [Match]) -> Text {
+// Lists everyone but the reserve whose match or opponent has changed.
+fn changes(before: [Match], after: [Match], reserve: Player?) -> Text {
   old_fixtures = fixtures(before)
   var rows: List<List<Text>> = [["Player", "Was", "Now"]]
   for name, now in fixtures(after) {
-    was = old_fixtures.get(name) else panic("a withdrawal adds no players")
+    if reserve is some(player) and player.name == name { continue }
+    was = old_fixtures.get(name) else panic("a withdrawal adds only the reserve")
     if was != now { rows.push([name, was, now]) }
   }
 

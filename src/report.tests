@@ -175,12 +175,14 @@ fn printed_fixtures(printout: Str) -> Map<Text, Text> {
   found
 }
 
-// Everyone whose match or opponent differs between the two printed brackets is listed, and no
-// other.
-fn expect_changes(before: Str, after: Str) {
+// Everyone but the reserve whose match or opponent differs between the two printed brackets is
+// listed, and no other.
+fn expect_changes(before: Str, after: Str, reserve: Str? = none) {
   was = printed_fixtures(before)
-  expected = printed_fixtures(after)
-    .filter_map((name, now) => if was[name] == now { none } else { "{name}|{was[name]}|{now}" })
+  expected = printed_fixtures(after).filter_map((name, now) => {
+    if reserve == name or was[name] == now { none } else { "{name}|{was[name]}|{now}" }
+  })
+
   table = after.split_text("\n\n").list()[1].lines().map(row => {
     row.split_text("  ").map(cell => cell.trim()).filter(cell => not cell.is_empty()).join("|")
   })
@@ -223,6 +225,33 @@ test "a printout has everyone on their line, and lists every clash and change" (
     expect announced.contains("half the size") == (revised.matches.size < drawn.matches.size)
     expect announced.contains("\nWithdrawn: {gone.join("; ")}\n")
     expect_changes(printout, announced)
+    expect_bracket(announced, revised)
+    expect_summary(announced, number)
+    expect_clashes(announced)
+    drawn = revised
+    printout = announced
+  }
+}
+
+test "a printout names the reserve, and lists every clash and change" (
+  size: FieldSize,
+  number: Int,
+) {
+  var rng = random.new(number)
+  clubs = rng.choice(["abc-", "aab-", "aaaab"]) else panic("there's a choice")
+  seed_count = rng.below(size)
+  everyone = with_varied_names(model.field_by_lot(size + 4, clubs, seed_count, edit rng))
+  var drawn = draw.make(everyone[..size], number), printout = of_draw(drawn)
+  for reserve in everyone[size..] {
+    unseeded = bracket.players_in(drawn.matches).filter(player => player.seed is none)
+    leaver = unseeded[rng.below(unseeded.size)]
+    revised = drawn.with_reserve(leaver, reserve)
+    announced = of_withdrawal(leaver, drawn, revised, reserve)
+    [first, second, "", ..] = announced.lines() else panic("two lines come before the table")
+    expect first.strip_suffix(" has withdrawn.") is some(gone) and player_on(gone) == leaver
+    expect second.strip_suffix(" comes in as a reserve.") is some(come)
+      and player_on(come) == reserve
+    expect_changes(printout, announced, reserve.name)
     expect_bracket(announced, revised)
     expect_summary(announced, number)
     expect_clashes(announced)
