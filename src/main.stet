@@ -6,7 +6,7 @@ import system
 import ./apart
 import ./draw { Draw }
 import ./entrants
-import ./players
+import ./players { Player }
 import ./report
 import ./saved
 
@@ -15,9 +15,10 @@ claim never uses files except [io.read, io.update]
 
 // Makes a reproducible draw for a knockout tournament.
 type Command =
-  | make(entrants: cli.File, Make)        // draw a CSV list with the columns name, club and seed
-  | show(draw: cli.File)                  // print a saved draw
-  | withdraw(draw: cli.File, name: Text)  // take a player out of a saved draw, and revise it
+  | make(entrants: cli.File, Make)  // draw a CSV list with the columns name, club and seed
+  | show(draw: cli.File)            // print a saved draw
+  // take a player out of a saved draw, and revise it
+  | withdraw(draw: cli.File, name: Text, Withdraw)
 
 data Make {
   number: Int,      // any whole number, which decides the chance placements
@@ -25,8 +26,14 @@ data Make {
   save: cli.File?,  // keep the draw in this new file, for show and withdraw
 }
 
+data Withdraw {
+  reserve: Text?,  // bring this player in, in place of an unseeded one
+  club: Text?,     // the reserve's club
+} where club is none or reserve is not none, "--club needs --reserve"
+
 Command is cli.Cli
 Make is cli.Cli { number as "-n --number N", save as "-s --save DRAW" }
+Withdraw is cli.Cli { reserve as "--reserve NAME", club as "--club CLUB" }
 
 // What was asked can't be done with this list or draw.
 data Refusal { message: Text }
@@ -78,7 +85,7 @@ fn save_new(target: cli.File, drawn: Draw) {
 }
 
 // Other runs wait while the file is being revised, so no withdrawal is lost.
-fn withdraw(file: cli.File, name: Str) -> Outcome {
+fn withdraw(file: cli.File, name: Str, options: Withdraw) -> Outcome {
   // Nobody is withdrawn on a name that only looks like theirs.
   claim before Draw.without(_, leaver) { players.key(leaver.name) == players.key(name) }
 
@@ -86,14 +93,34 @@ fn withdraw(file: cli.File, name: Str) -> Outcome {
   io.update(file.path(), existing => {
     before = load(file, existing else fail io.error(file.path(), :missing))
     leaver = before.player_named(name)
-    after = before.without(leaver)
-    outcome = Outcome { printout: report.of_withdrawal(leaver, before, after), drawn: after }
-    saved.encode(after)
+    revised = revise(before, leaver, options)
+    outcome = revised
+    saved.encode(revised.drawn)
   }) catch draw.WithdrawalError(reason) {
     fail Refusal { message: "can't withdraw \"{name}\": {reason.message()}" }
   }
 
   outcome else panic("the file was revised")
+}
+
+fn revise(before: Draw, leaver: Player, options: Withdraw) -> Outcome {
+  name = options.reserve else {
+    after = before.without(leaver)
+    return Outcome { printout: report.of_withdrawal(leaver, before, after), drawn: after }
+  }
+
+  // An argument that isn't UTF-8 arrives with escapes in it, which mustn't pass for a name.
+  club = options.club else ""
+  entrant = entrants.read_unseeded(
+    system.raw_name_bytes(name),
+    system.raw_name_bytes(club),
+  ) catch e {
+    fail Refusal { message: "the reserve's {e.message}" }
+  }
+
+  after = before.with_reserve(leaver, entrant)
+  reserve = after.player_named(entrant.name)  // This has the draw's spelling of their club.
+  Outcome { printout: report.of_withdrawal(leaver, before, after, reserve), drawn: after }
 }
 
 fn load(file: cli.File, contents: [u8]) -> Draw {
@@ -106,7 +133,7 @@ fn run(command: Command) -> Outcome {
   match command {
     :make(list, options) => make(list, options)
     :show(file) => shown(load(file, io.read(file.path())))
-    :withdraw(file, name) => withdraw(file, name)
+    :withdraw(file, name, options) => withdraw(file, name, options)
   }
 }
 
