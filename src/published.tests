@@ -84,6 +84,34 @@ test digest_of_apart_draws {
   131 => "1ab8769c6d03503b"
 }
 
+// Returns a digest of all that's printed for 9 fields of this size, as each takes 8 reserves.
+fn digest_of_reserves(size: Int) -> Text {
+  var hash = sha256.Sha256.new(), rng = random.new(size)
+  for seed_count in [0, size / 4, size / 2 + 1] {
+    for clubs in ["abcd-", "aab-", "aaaaab"] {
+      everyone = model.field_by_lot(size + 8, clubs, seed_count, edit rng)
+      var drawn = draw.make(everyone[..size], Int.wrap(rng.next()))
+      var unseeded = copy everyone[seed_count..size]
+      for reserve in everyone[size..] {
+        at = rng.below(unseeded.size)
+        leaver = replace(edit unseeded[at], reserve)
+        revised = drawn.with_reserve(leaver, reserve)
+        hash.add(report.of_withdrawal(leaver, drawn, revised, reserve))
+        drawn = revised
+      }
+    }
+  }
+
+  codec.hex(hash.digest()[..8])
+}
+
+test digest_of_reserves {
+  5  => "3b5821f6dd4844ff"
+  8  => "62a38dae55f0fd19"
+  21 => "9a57f0c256e5e860"
+  60 => "aa94d932346c469c"
+}
+
 fn printout_for(list: Str, number: Int) -> Text {
   var printout = ""
   scenarios.run(main.main, autostart: false, files: [("list.csv", list)], () => {
