@@ -35,6 +35,23 @@ pub fn Match.replacing(self, leaver: Player, reserve: Player) -> Match {
   }
 }
 
+// The reserve is on the leaver's line, and every other line is as it was.
+pub spec fn is_line_taken(
+  after: [Match],
+  leaver: Player,
+  reserve: Player,
+  before: [Match],
+) -> Bool {
+  after.size == before.size and every at, was in before {
+    after[at].first == (if was.first == leaver { reserve } else { was.first })
+      and if was.second == leaver {
+        after[at].second == reserve
+      } else {
+        after[at].second == was.second
+      }
+  }
+}
+
 pub spec fn everyone_in(matches: [Match]) -> [Player] {
   matches.flat_map(pair => if pair.second is some(second) {
     [pair.first, second]

@@ -171,6 +171,40 @@ pub fn Draw.without(self, leaver: Player) -> Draw uses nothing {
 pub fn Draw.with_reserve(self, leaver: Player, entrant: Player) -> Draw uses nothing {
   require bracket.players_in(@matches).has(leaver)
   proved require entrant.seed is none and names.has_no_blank(entrant)
+  claim never panics except ["deep recursion"]
+  claim terminates
+  claim fails
+    == (leaver.seed is not none
+      or names.is_taken(entrant.name, bracket.everyone_in(@matches), @withdrawn))
+  claim if succeeds {
+    result.number == @number
+      and result.is_apart == @is_apart
+      and result.withdrawn == @withdrawn + [leaver.name]
+  }
+
+  spec newcomer = names.spelled_as_in(bracket.players_in(@matches), entrant)
+  claim if succeeds {
+    is_permutation(
+      bracket.everyone_in(result.matches),
+      players.with_reserve(leaver, newcomer, bracket.everyone_in(@matches)),
+    )
+  }
+
+  claim if succeeds {
+    bracket.everyone_in(result.matches).count(player => player.name == entrant.name) == 1
+  }
+
+  // The reserve has the leaver's line and nobody moves, unless clubmates could then be parted. Even
+  // so, no seed loses a bye or their place at the head of a match.
+  claim every still: List<Match> {
+    if succeeds
+        and bracket.is_line_taken(still, leaver, newcomer, @matches)
+        and rules.clashes_are_forced(still) {
+      result.matches == still
+    }
+  }
+
+  claim if succeeds { clubs.has_same_shape(result.matches, @matches) }
 
   if leaver.seed is not none { fail WithdrawalError.reserve_for_seed }
   key = players.key(entrant.name)
@@ -183,10 +217,21 @@ pub fn Draw.with_reserve(self, leaver: Player, entrant: Player) -> Draw uses not
 
   reserve = names.spelled_as_in(everyone, entrant)
   var matches = @matches.map(pair => pair.replacing(leaver, reserve))
+  field = everyone.map(player => player.replacing(leaver, reserve))
+  prove bracket.is_line_taken(matches, leaver, reserve, @matches)
+  prove field == players.with_reserve(leaver, reserve, everyone)
+  proof bracket.reserve_joins_field(matches, leaver, reserve, @matches)
+  proof rules.spread_by_match(@matches)
+  proof rules.reserve_keeps_layout(matches, leaver, reserve, @matches)
+  proof seeding.only_seeds_matter(field, everyone)
   var lots = @next_lots()
   clubs.separate(edit matches, edit lots)
   withdrawn = @withdrawn + [leaver.name]
-  insist_on_rules(matches, everyone.map(player => player.replacing(leaver, reserve)), withdrawn)
+  proof rules.spread_by_match(matches)
+  proof names.reserve_keeps_them_clear(leaver, reserve, everyone, @withdrawn)
+  proof names.order_is_ignored(bracket.everyone_in(matches), field, withdrawn)
+  proof names.name_is_there_once(reserve, bracket.everyone_in(matches))
+  insist_on_rules(matches, field, withdrawn)
   Draw { number: @number, is_apart: @is_apart, withdrawn, matches }
 }
 

@@ -88,6 +88,7 @@ fn save_new(target: cli.File, drawn: Draw) {
 fn withdraw(file: cli.File, name: Str, options: Withdraw) -> Outcome {
   // Nobody is withdrawn on a name that only looks like theirs.
   claim before Draw.without(_, leaver) { players.key(leaver.name) == players.key(name) }
+  claim before Draw.with_reserve(_, leaver, _) { players.key(leaver.name) == players.key(name) }
 
   var outcome: Outcome? = none
   io.update(file.path(), existing => {

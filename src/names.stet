@@ -38,6 +38,12 @@ pub spec fn are_distinct(field: [Player], withdrawn: [Name]) -> Bool {
     }
 }
 
+// Someone with this name is playing, or has withdrawn.
+pub spec fn is_taken(name: Str, field: [Player], withdrawn: [Name]) -> Bool {
+  (any player in field { players.key(player.name) == players.key(name) })
+    or any gone in withdrawn { players.key(gone) == players.key(name) }
+}
+
 pub fn check_distinct(field: [Player], withdrawn: [Name]) -> Bool {
   claim result == are_distinct(field, withdrawn)
 
@@ -102,13 +108,27 @@ pub fn standardized(field: [Player]) -> List<Player> {
 
 // Returns the newcomer with their club spelled as the field spells it, if anyone there is in it.
 pub fn spelled_as_in(field: [Player], newcomer: Player) -> Player {
+  claim is_respelling(result, newcomer)
+  claim if clubs_have_one_spelling(field) {
+    every player in field { spell_alike(player, result) }
+  }
+
+  claim result == newcomer or any player in field { player.club == result.club }
+
   key = players.key(newcomer.club else return newcomer)
   clubmate = field.first_where(player => player.club is some(club) and players.key(club) == key)
     else return newcomer
   Player { ..newcomer, club: clubmate.club }
 }
 
-spec fn is_respelling(after: Player, before: Player) -> Bool {
+// If they're clubmates, they have exactly the same text for their club.
+pub spec fn spell_alike(a: Player, b: Player) -> Bool {
+  if a.club is some(one) and b.club is some(other) and players.key(one) == players.key(other) {
+    one == other
+  }
+}
+
+pub spec fn is_respelling(after: Player, before: Player) -> Bool {
   after.name == before.name
     and after.seed == before.seed
     and if before.club is some(club) {

@@ -34,6 +34,11 @@ pub fn Player.after_withdrawal_of(self, leaver: Player) -> Player {
   if own > leaver.rank() { Player { ..self, seed: own - 1 } } else { self }
 }
 
+// The same field, with the reserve in place of the leaver.
+pub spec fn with_reserve(leaver: Player, reserve: Player, field: [Player]) -> [Player] {
+  field.map(player => if player == leaver { reserve } else { player })
+}
+
 // Returns whoever is on this player's line once a reserve has come in.
 pub fn Player.replacing(self, leaver: Player, reserve: Player) -> Player {
   if self == leaver { reserve } else { self }

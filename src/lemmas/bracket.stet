@@ -55,3 +55,12 @@ pub proof fn player_has_one_match(matches: [Match], player: Player, place: Int) 
     heads_are_players(matches, other => other == player)
   }
 }
+
+pub proof fn reserve_joins_field(after: [Match], leaver: Player, reserve: Player, before: [Match]) {
+  require is_line_taken(after, leaver, reserve, before)
+  claim everyone_in(after) == players.with_reserve(leaver, reserve, everyone_in(before))
+
+  if before.size > 0 {
+    reserve_joins_field(after[..after.size - 1], leaver, reserve, before[..before.size - 1])
+  }
+}

@@ -98,3 +98,21 @@ pub proof fn top_seeds_have_the_byes(matches: [Match], played: Match, player: Pl
   // The byes and this player are all in the top `seed`.
   prove head_count(matches, other => seeding.is_in_top(other, seed)) > bye_count(matches)
 }
+
+// The layout depends only on which lines have a seed or a bye.
+pub proof fn reserve_keeps_layout(
+  after: [Match],
+  leaver: Player,
+  reserve: Player,
+  before: [Match],
+) {
+  require is_laid_out(before), bracket.is_line_taken(after, leaver, reserve, before)
+  require leaver.seed == reserve.seed
+  claim is_laid_out(after)
+
+  prove every at, pair in after {
+    pair.first.seed == before[at].first.seed
+      and pair.second?.seed == before[at].second?.seed
+      and pair.is_bye() == before[at].is_bye()
+  }
+}

@@ -1,4 +1,4 @@
-// Why names stay clear as players are reordered or withdraw.
+// Why names stay clear as players are reordered, withdraw or come in as reserves.
 part of names
 
 pub proof fn player_is_there_once(player: Player, field: [Player]) {
@@ -35,4 +35,22 @@ pub proof fn withdrawal_keeps_them_clear(leaver: Player, field: [Player], withdr
 
   prove (withdrawn + [leaver.name]).all_distinct(name => players.key(name))
   prove clubs_have_one_spelling(left)
+}
+
+pub proof fn reserve_keeps_them_clear(
+  leaver: Player,
+  reserve: Player,
+  field: [Player],
+  withdrawn: [Name],
+) {
+  require are_clear(field, withdrawn), field.has(leaver)
+  require has_no_blank(reserve), not is_taken(reserve.name, field, withdrawn)
+  require every player in field { spell_alike(player, reserve) }
+  claim are_clear(players.with_reserve(leaver, reserve, field), withdrawn + [leaver.name])
+  claim players.with_reserve(leaver, reserve, field).has(reserve)
+}
+
+pub proof fn name_is_there_once(player: Player, field: [Player]) {
+  require field.all_distinct(each => players.key(each.name)), field.has(player)
+  claim field.count(each => each.name == player.name) == 1
 }
