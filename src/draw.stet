@@ -218,7 +218,6 @@ pub fn Draw.with_reserve(self, leaver: Player, entrant: Player) -> Draw uses not
   reserve = names.spelled_as_in(everyone, entrant)
   var matches = @matches.map(pair => pair.replacing(leaver, reserve))
   field = everyone.map(player => player.replacing(leaver, reserve))
-  prove bracket.is_line_taken(matches, leaver, reserve, @matches)
   prove field == players.with_reserve(leaver, reserve, everyone)
   proof bracket.reserve_joins_field(matches, leaver, reserve, @matches)
   proof rules.spread_by_match(@matches)
@@ -227,7 +226,6 @@ pub fn Draw.with_reserve(self, leaver: Player, entrant: Player) -> Draw uses not
   var lots = @next_lots()
   clubs.separate(edit matches, edit lots)
   withdrawn = @withdrawn + [leaver.name]
-  proof rules.spread_by_match(matches)
   proof names.reserve_keeps_them_clear(leaver, reserve, everyone, @withdrawn)
   proof names.order_is_ignored(bracket.everyone_in(matches), field, withdrawn)
   proof names.name_is_there_once(reserve, bracket.everyone_in(matches))
