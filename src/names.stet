@@ -122,13 +122,13 @@ pub fn spelled_as_in(field: [Player], newcomer: Player) -> Player {
 }
 
 // If they're clubmates, they have exactly the same text for their club.
-pub spec fn spell_alike(a: Player, b: Player) -> Bool {
+spec fn spell_alike(a: Player, b: Player) -> Bool {
   if a.club is some(one) and b.club is some(other) and players.key(one) == players.key(other) {
     one == other
   }
 }
 
-pub spec fn is_respelling(after: Player, before: Player) -> Bool {
+spec fn is_respelling(after: Player, before: Player) -> Bool {
   after.name == before.name
     and after.seed == before.seed
     and if before.club is some(club) {
