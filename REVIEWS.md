@@ -58,3 +58,69 @@ README.md or NOTES.md allows each of these, but each could hurt a user.
   a link, and 150 runs killed at random. No draw was lost or damaged, and nothing panicked.
 - 105 `--apart` fields of 513 to 1,024 players took 0.62 s at most. Ordinary draws, withdrawals and
   reserves with up to 131,073 players took 1.2 s at most.
+
+## 2027-01-06, of commit 71e939f
+This review looked where the one above didn't. The code is the same, so that one's findings still
+stand. One small bug was found, in the warnings. None was found that loses a player or a draw.
+
+### Bug: a Greek iota subscript isn't ignored as an accent, so look-alikes get no warning
+```
+name,club,seed
+Al,Θρᾴκη,
+Bo,Θράκη,
+Cy,East,
+Di,West,
+```
+**Input:** `draw make list.csv --number 1`, on that list. The clubs are the old and the modern
+spelling of Thrace, and differ only in the mark under the alpha (U+1FB4 against U+03AC).
+
+**Right answer:** a warning that `"Θράκη", "Θρᾴκη"` look alike, as `Θρᾶκη` and `Θράκη` get. NOTES.md
+says that "an accent is any mark on a Latin, Greek, Cyrillic, Hebrew or Arabic letter", and its rule
+8 says that no bracket with look-alikes is printed without a warning.
+
+**What it did:** it drew Al against Bo, printed `No clubmates meet in the first round.` and exited
+with 0, with nothing on standard error. Likewise, with `Ἡρῴδης` in a draw, withdrawing `Ηρώδης` is
+refused with no `Did you mean`, though `Ἡρώδης` is suggested.
+
+Few lists will have it. It happens with all 63 Greek letters that have this mark, and with none of
+the other 777 accented letters of those five scripts. Some rare separate marks are missed too, such
+as the Arabic U+08F0 and the Cyrillic U+2DE0.
+
+### For the owner to decide
+None of these is plainly against the spec, but each could hurt a user.
+1. **A dash for "no club" is a club, and changes who gets a bye.** With the rows `Al,-,`, `Bo,-,`
+   and `Cy,North,`, Al or Bo had the bye for every number from 1 to 200, and Cy never did. Add
+   `Di,-,`, and number 1 reports `Al v Bo (-)` as an unavoidable clash. Should a club with no letter
+   or digit get a warning?
+2. **Spellings that look the same on the page can get no warning,** since they differ in a letter.
+   Put any of these pairs in the list above, and Al plays Bo under `No clubmates meet`: `Celtic`
+   with a Latin and a Cyrillic e, `Ðakovo` (U+00D0) and `Đakovo` (U+0110), `علي` (U+064A) and `علی`
+   (U+06CC), or `ＦＣ` and `FC`. That keeps to the one rule, but README.md's examples of its limit
+   are all ones that a reader could spot.
+3. **A list that's padded by hand with `Bye` gives the wrong player a free pass.** NOTES.md makes
+   that entrant a player. With seeds Al and Bo, then Cy, Di, Ed, Fay and Bye, number 1 has Ed play
+   `Bye` while seed 2 plays Cy, with no warning.
+4. **Warnings that can't be written are lost without a sign.** With the clubs `St Marys` and
+   `St. Marys`, and `2>/dev/full`, `make` prints the bracket and exits with 0. Lost standard output
+   gives 3. Should this too, given rule 8?
+5. **A withdrawal doesn't reach a hard link.** After `ln cup.json public.json` and a withdrawal from
+   cup.json, `show public.json` still has the leaver playing. That comes with replacing files whole,
+   but README.md doesn't mention it.
+
+### What was tried
+- Matching and look-alikes, against Python's Unicode 14 tables: every case pair, composed letter,
+  space, punctuation mark, symbol and format character, and the five scripts' marks. Beside the bug,
+  only 13 musical notes and 25 rare format characters were neither matched nor warned of.
+- 10,000 well-formed lists, with all four separators, shuffled and extra columns, wrapped cells, and
+  cells that resemble headings, comments or separators. Each was read exactly.
+- 2,500 draws of 3 to 36 players, withdrawn down to the last two, with 13,233 hand edits on the way.
+  A separate model agreed on which edits to accept. After each of the 32,997 withdrawals the rules
+  held, a spread seed had moved only to avoid an early meeting, and a bye was lost only to a club
+  that was in every match played.
+- Whether the lots are even, over 4,000 to 40,000 numbers for each of three fields, some with
+  `--apart` or a withdrawal. Players of the same club and standing fared alike.
+- Options with missing values, odd numbers, and saved files with repeated, unknown or mistyped
+  fields. A file size limit, closed outputs, permissions, a dangling link, and twenty different
+  draws saved to one file at once, of which just one won each time. Nothing panicked.
+- 300 lopsided `--apart` fields of 513 to 1,024 players took 0.5 s at most. A draw of 262,145
+  players, or a withdrawal that halved it, took under 4 s.
