@@ -70,6 +70,17 @@ test "ditto marks don't swallow the entrant between them" {
   ) fails ListError.rows_in_quotes(3)
 }
 
+test "ditto marks in several columns don't swallow an entrant" {
+  list = """
+    name,club,seed,fee,day,town
+    Al,North,1,paid,Sat,Ayr
+    Bo,South,,",Sun,Ely
+    Cy,",,",Sat,"
+    Di,West,,due,Sun,Rye
+    """
+  expect read(list) fails ListError.rows_in_quotes(3)
+}
+
 test "wherever two quote marks stray into a list, it's refused or has every entrant" {
   rows = each(
     "name~club~seed~fee\nAl~N~1~y\nBo~~~\n\nCy~S~~y\nDi~~~\n",
