@@ -98,6 +98,33 @@ test "wherever two quote marks stray into a list, it's refused or has every entr
   }
 }
 
+test "whichever cells of whole rows are ditto marks, the list is refused or has every entrant" {
+  headings = each("name~club~seed~fee~day~town", "name~seed~club~fee~day", "fee~day~club~name~seed")
+  (separator, ending) = each((",", "\n"), (";", "\r\n"), ("\t", "\n"))
+  columns = headings.split('~').list()
+  for dittos in 0..(1 << (3 * (columns.size - 2))) {
+    var lines: List<Text> = [headings], left = dittos
+    for name in ["Al", "Bo", "Cy"] {
+      var cells = List<Str>()
+      for column in columns {
+        match column {
+          "name" => cells.push(name)
+          "seed" => cells.push("")
+          else => {
+            cells.push(if left % 2 == 1 { "\"" } else { "x" })
+            left /= 2
+          }
+        }
+      }
+
+      lines.push(cells.join("~"))
+    }
+
+    entrants = read(lines.join(ending).replace("~", separator)) catch _ { continue }
+    expect entrants.map(entrant => entrant.name) == ["Al", "Bo", "Cy"]
+  }
+}
+
 test "a cell may be wrapped over several lines" {
   wrapped = [
     "\"Home\naddress\",name,club,seed,note",
