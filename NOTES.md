@@ -51,8 +51,9 @@
 - The list needs each of the three columns once, in any order, and every row needs a cell for each
   heading. Other columns are ignored, and so are rows that look blank, even above the headings.
   Semicolons, tabs or bars may stand in for the commas.
-- A quoted cell may run over several lines, unless two of them would each be a whole row without
-  the quotes. That's refused in any column, since stray quotes or ditto marks would hide an entrant.
+- A row may run over several lines, unless two of them would each be a whole row without its quotes,
+  or without those of one cell. That's refused, since stray quotes or ditto marks would hide an
+  entrant.
 - Tied seeds, gaps in the seeds and fields of under two are refused. So are control characters and
   marks of text direction in a name or a club, except that tabs and line breaks count as spaces.
 - Seeds 1 and 2 start at the top and the bottom. Seeds 3 and 4 draw lots for their places, as do 5

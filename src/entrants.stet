@@ -118,14 +118,22 @@ fn next_filled_row(edit rows: csv.Reader, separator: csv.Separator) -> Bool {
 // CSV takes all that's between two stray quotes, such as ditto marks, for one cell. Unlike a cell
 // that's just wrapped, it has several lines that would each be a whole row without the quotes.
 fn is_several_rows(row: [Text], separator: csv.Separator) -> Bool {
+  if not row.any(cell => cell.has('\n')) { return false }
+  mark = "{Char(separator)}"
+  if has_whole_rows(row.join(mark), mark, row.size) { return true }
+
+  // The other cells' quotes may be meant, as in "Ames, Al", so each cell is also tried by itself.
   for column, cell in row {
     if not cell.has('\n') { continue }
-    mark = "{Char(separator)}"
     unquoted = mark.repeat(column) + cell + mark.repeat(row.size - 1 - column)
-    if unquoted.lines().count(line => line.count(mark) == row.size - 1) > 1 { return true }
+    if has_whole_rows(unquoted, mark, row.size) { return true }
   }
 
   false
+}
+
+fn has_whole_rows(unquoted: Str, mark: Str, cell_count: Int) -> Bool {
+  unquoted.lines().count(line => line.count(mark) == cell_count - 1) > 1
 }
 
 fn read_player(row: [Text], columns: Columns, line: Size) -> Player {

@@ -64,7 +64,7 @@ test "a damaged list is read or refused, without a panic" (position: u16, byte: 
 }
 
 test "ditto marks don't swallow the entrant between them" {
-  rows = each("Bo,\",,\nCy,\",,", "Bo,East,,\"\nCy,West,,\"")
+  rows = each("Bo,\",,\nCy,\",,", "Bo,East,,\"\nCy,West,,\"", "\"Bell, Bo\",,,\"\nCy,,,\"")
   expect read(
     "name,club,seed,fee\nAl,North,,paid\n{rows}\nDi,South,,\n"
   ) fails ListError.rows_in_quotes(3)
