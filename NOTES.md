@@ -31,6 +31,8 @@
 12. A reserve is unseeded, never replaces a seed, and never has the name of anyone who's playing or
     has withdrawn. They take the leaver's line and nobody moves, unless that would break rule 5.
 13. A refused command leaves the saved draw as it was.
+14. No entrant's line is read as part of another row without a refusal, or a warning that covers
+    that line.
 
 ## Other rules that a user would notice
 - Names and clubs match whatever their case, spacing or invisible characters. Accents and
@@ -53,7 +55,8 @@
   Semicolons, tabs or bars may stand in for the commas.
 - A row may run over several lines, unless two of them would each be a whole row without its quotes,
   or without those of one cell. That's refused, since stray quotes or ditto marks would hide an
-  entrant.
+  entrant. Any other such row is in `make`'s warning, even one that looks blank. A line ends with LF
+  or CR LF, so a CR alone doesn't start one.
 - Tied seeds, gaps in the seeds and fields of under two are refused. So are control characters and
   marks of text direction in a name or a club, except that tabs and line breaks count as spaces.
 - Seeds 1 and 2 start at the top and the bottom. Seeds 3 and 4 draw lots for their places, as do 5

@@ -33,17 +33,23 @@ pub fn ListError.message(self) -> Text {
   }
 }
 
-// Returns the entrants in order of name, so that the order of the rows can't affect a draw.
-pub fn read(file: [u8]) -> List<Player> {
-  claim if succeeds { rules.can_be_drawn(result) }
+pub data Listing {
+  entrants: List<Player>,     // in order of name, so that the order of the rows can't affect a draw
+  wrapped_rows: List<Lines>,  // the rows that run over several lines, and so might hide an entrant
+}
+
+pub data Lines { first: Int, last: Int }
+
+pub fn read(file: [u8]) -> Listing {
+  claim if succeeds { rules.can_be_drawn(result.entrants) }
 
   text = file.utf8() else fail ListError.not_utf8
   separator = separator_of(text)
-  var rows = csv.reader(text, separator)
-  columns = read_header(edit rows, separator)
+  var rows = csv.reader(text, separator), wrapped_rows = List<Lines>()
+  columns = read_header(edit rows, separator, edit wrapped_rows)
 
   var entrants = List<Player>(), name_lines = Map<Text, Int>(), seed_lines = Map<Int, Int>()
-  while next_filled_row(edit rows, separator) {
+  while next_filled_row(edit rows, separator, edit wrapped_rows) {
     invariant names.are_distinct(entrants, []) and names.none_is_blank(entrants, [])
     invariant every entrant in entrants { name_lines.has(players.key(entrant.name)) }
     invariant seeding.seed_count(entrants) == seed_lines.size
@@ -68,7 +74,7 @@ pub fn read(file: [u8]) -> List<Player> {
   }
 
   if entrants.size < 2 { fail ListError.too_few }
-  names.standardized(entrants)
+  Listing { entrants: names.standardized(entrants), wrapped_rows }
 }
 
 // Where the three columns are, and how many there are in all.
@@ -78,16 +84,23 @@ data Columns { name: Int, club: Int, seed: Int, count: Int }
 fn separator_of(text: Str) -> csv.Separator {
   candidates: [csv.Separator; 4] = [',', ';', '\t', '|']
   for separator in candidates {
-    var rows = csv.reader(text, separator)
-    _ = read_header(edit rows, separator) catch _ { continue }
+    var rows = csv.reader(text, separator), wrapped_rows = List<Lines>()
+    _ = read_header(edit rows, separator, edit wrapped_rows) catch _ { continue }
     return separator
   }
 
   csv.guess_separator(text)
 }
 
-fn read_header(edit rows: csv.Reader, separator: csv.Separator) -> Columns {
-  if not next_filled_row(edit rows, separator) { fail ListError.missing_column("name") }
+fn read_header(
+  edit rows: csv.Reader,
+  separator: csv.Separator,
+  edit wrapped_rows: List<Lines>,
+) -> Columns {
+  if not next_filled_row(edit rows, separator, edit wrapped_rows) {
+    fail ListError.missing_column("name")
+  }
+
   headings = rows.row.map(heading => players.key(heading))
   Columns {
     name: find_column(headings, "name", rows.line),
@@ -105,10 +118,20 @@ fn find_column(headings: [Text], column: Str, line: Size) -> Int {
   headings.find_where(heading => heading == column) else fail ListError.missing_column(column)
 }
 
-// Skips the rows that look blank, however many cells they have. Returns false at the end.
-fn next_filled_row(edit rows: csv.Reader, separator: csv.Separator) -> Bool {
+// Skips the rows that look blank, however many cells they have. Returns false at the end. Every row
+// is read here, so this is where those of several lines are refused or recorded.
+fn next_filled_row(
+  edit rows: csv.Reader,
+  separator: csv.Separator,
+  edit wrapped_rows: List<Lines>,
+) -> Bool {
   while rows.next() {
-    if is_several_rows(rows.row, separator) { fail ListError.rows_in_quotes(rows.line) }
+    line_breaks = rows.row.sum(cell => cell.count("\n"))
+    if line_breaks > 0 {
+      if is_several_rows(rows.row, separator) { fail ListError.rows_in_quotes(rows.line) }
+      wrapped_rows.push(Lines { first: rows.line, last: rows.line + line_breaks })
+    }
+
     if not rows.row.all(cell => players.is_blank(cell)) { return true }
   }
 
@@ -118,7 +141,6 @@ fn next_filled_row(edit rows: csv.Reader, separator: csv.Separator) -> Bool {
 // CSV takes all that's between two stray quotes, such as ditto marks, for one cell. Unlike a cell
 // that's just wrapped, it has several lines that would each be a whole row without the quotes.
 fn is_several_rows(row: [Text], separator: csv.Separator) -> Bool {
-  if not row.any(cell => cell.has('\n')) { return false }
   mark = "{Char(separator)}"
   if has_whole_rows(row.join(mark), mark, row.size) { return true }
 

@@ -1,4 +1,4 @@
-fn read_rows(rows: Str) -> List<Player> { read("name,club,seed\n{rows}") }
+fn read_rows(rows: Str) -> List<Player> { read("name,club,seed\n{rows}").entrants }
 
 test "entrants come back tidy and in order of name, with one spelling for each club" {
   expect read_rows("cy,,\n Bo  Lee ,NORTH , 1\n,,\n\n\"Ames, Al\",North,\n") == [
@@ -11,7 +11,8 @@ test "entrants come back tidy and in order of name, with one spelling for each c
 test "a spreadsheet's export is read, whatever its separator and other columns" {
   separator = each(",", ";", "\t", "|")
   file = "\u{feff}Seed,Phone,Name, Club\r\n,555,Al,\r\n1,,Bo,East\r\n".replace(",", separator)
-  expect read(file) == [Player { name: "Al" }, Player { name: "Bo", club: "East", seed: 1 }]
+  expect read(file).entrants
+    == [Player { name: "Al" }, Player { name: "Bo", club: "East", seed: 1 }]
 }
 
 test "a blank row is ignored wherever it is, however many cells it has" {
@@ -20,17 +21,17 @@ test "a blank row is ignored wherever it is, however many cells it has" {
   ending = each("\n", "\r\n")
   var rows: List<Str> = ["name~club~seed", "Al~~", "Bo~East~1"]
   rows.insert(each(0..=3), blank)
-  expect read(rows.join(ending).replace("~", separator))
+  expect read(rows.join(ending).replace("~", separator)).entrants
     == [Player { name: "Al" }, Player { name: "Bo", club: "East", seed: 1 }]
 }
 
 test "a blank row neither hides the separator nor shifts a mistake's line" {
-  expect read("name;club;seed\n \nAmes, Al;;\nBell, Bo;;\nCole, Cy;;\n").size == 3
+  expect read("name;club;seed\n \nAmes, Al;;\nBell, Bo;;\nCole, Cy;;\n").entrants.size == 3
   expect read(" \nname,club,seed\nAl,,\n \nAL,,\n") fails ListError.repeated_name(5, 3)
 }
 
 test "other columns may share a heading, but the three that are read may not" {
-  expect read("name,club,seed,phone,phone\nAl,,,1,2\nBo,,,,\n").size == 2
+  expect read("name,club,seed,phone,phone\nAl,,,1,2\nBo,,,,\n").entrants.size == 2
   expect read("name,club,seed,Club\nAl,,,\nBo,,,\n") fails csv.ParseError {
     line: 1,
     kind: :duplicate_column,
@@ -59,8 +60,8 @@ test "a seed is a whole number from 1 up" {
 test "a damaged list is read or refused, without a panic" (position: u16, byte: u8) {
   var file = copy "name,club,seed\n\"Ames, Al\",North,1\nZoë,,2\nBo,north,\n".bytes
   file[Int(position) % file.size] = byte
-  entrants = read(file) catch _ { return }
-  expect entrants.size >= 2
+  listing = read(file) catch _ { return }
+  expect listing.entrants.size >= 2
 }
 
 test "ditto marks don't swallow the entrant between them" {
@@ -89,11 +90,11 @@ test "wherever two quote marks stray into a list, it's refused or has every entr
   list = rows.replace("~", each(",", ";", "\t", "|")).replace("\n", each("\n", "\r\n"))
   for close in 0..=list.size {
     for open in 0..=close {
-      entrants = read([list[..open], list[open..close], list[close..]].join("\"")) catch _ {
+      listing = read([list[..open], list[open..close], list[close..]].join("\"")) catch _ {
         continue
       }
 
-      expect entrants.size == 4
+      expect listing.entrants.size == 4
     }
   }
 }
@@ -120,8 +121,8 @@ test "whichever cells of whole rows are ditto marks, the list is refused or has 
       lines.push(cells.join("~"))
     }
 
-    entrants = read(lines.join(ending).replace("~", separator)) catch _ { continue }
-    expect entrants.map(entrant => entrant.name) == ["Al", "Bo", "Cy"]
+    listing = read(lines.join(ending).replace("~", separator)) catch _ { continue }
+    expect listing.entrants.map(entrant => entrant.name) == ["Al", "Bo", "Cy"]
   }
 }
 
@@ -131,7 +132,7 @@ test "a cell may be wrapped over several lines" {
     "\"1 High St,\nAyr,\nKA7,\nUK\",\"Ames,\nAl\",\"North\nEnd\",1,",
     ",\"Bo\n\",,,\"Paid.\nLate, on Friday\"",
   ]
-  expect read(wrapped.join("\n"))
+  expect read(wrapped.join("\n")).entrants
     == [Player { name: "Ames, Al", club: "North End", seed: 1 }, Player { name: "Bo" }]
 }
 

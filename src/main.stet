@@ -39,10 +39,16 @@ Withdraw is cli.Cli { reserve as "--reserve NAME", club as "--club CLUB" }
 data Refusal { message: Text }
 
 // What a command prints, and the draw whose bracket is in it.
-type Outcome { printout: Text, drawn: Draw }
+type Outcome {
+  printout: Text,
+  drawn: Draw,
+  input_warnings: List<Text> = [],  // about what this command was given, and not the bracket
+}
   claim @printout.ends_with(report.of_draw(@drawn))
 
-fn shown(take drawn: Draw) -> Outcome { Outcome { printout: report.of_draw(drawn), drawn } }
+fn shown(take drawn: Draw, take input_warnings: List<Text> = []) -> Outcome {
+  Outcome { printout: report.of_draw(drawn), drawn, input_warnings }
+}
 
 fn make(list: cli.File, options: Make) -> Outcome {
   claim before draw.make(_, number) { number == options.number }
@@ -50,7 +56,7 @@ fn make(list: cli.File, options: Make) -> Outcome {
   claim if succeeds { result.drawn.is_apart == options.apart }
 
   file = io.read(list.path())
-  field = entrants.read(file) catch e {
+  listing = entrants.read(file) catch e {
     reason = match e {
       entrants.ListError(mistake) => mistake.message()
       csv.ParseError(mistake) => "line {mistake.line}: {mistake.kind.message()}"
@@ -60,16 +66,16 @@ fn make(list: cli.File, options: Make) -> Outcome {
   }
 
   drawn = if options.apart {
-    draw.make_apart(field, options.number) catch _ {
+    draw.make_apart(listing.entrants, options.number) catch _ {
       limit = apart.max_players.with_commas()
       fail Refusal { message: "{list.text()}: --apart can draw at most {limit} players" }
     }
   } else {
-    draw.make(field, options.number)
+    draw.make(listing.entrants, options.number)
   }
 
   if options.save is some(target) { save_new(target, drawn) }
-  shown(drawn)
+  shown(drawn, report.list_warnings(listing.wrapped_rows))
 }
 
 // Saving the very same draw again is harmless, so a command can be repeated.
@@ -138,12 +144,13 @@ fn run(command: Command) -> Outcome {
   }
 }
 
-fn warn(drawn: Draw) {
-  claim every warning in report.warnings(drawn) {
+fn warn(outcome: Outcome) {
+  claim every warning in outcome.input_warnings + report.warnings(outcome.drawn) {
     any io.print_error(line) returned _ { line.ends_with(warning) }
   }
 
-  for warning in report.warnings(drawn) { io.print_error("draw: warning: {warning}") }
+  warnings = outcome.input_warnings + report.warnings(outcome.drawn)
+  for warning in warnings { io.print_error("draw: warning: {warning}") }
 }
 
 fn report_error(exit_code: u8, message: Str) -> u8 {
@@ -154,7 +161,7 @@ fn main() -> u8 {
   // No bracket is printed until its warnings have been.
   claim never uses Stdout except [io.with_stdout, cli.read, cli.report]
   claim before io.with_stdout(_) {
-    any run(_) returned outcome { warn(outcome.drawn) returned _ }
+    any run(_) returned outcome { warn(outcome) returned _ }
   }
 
   command = cli.read<Command>("draw", reject_repeats: true) catch e { return cli.report(e) }
@@ -166,7 +173,7 @@ fn main() -> u8 {
   }
 
   // The warnings go first, since a reader such as `head` can end the program in mid-bracket.
-  warn(outcome.drawn)
+  warn(outcome)
   io.with_stdout(add => add(outcome.printout)) catch e {
     return report_error(3, "the command was carried out, but its output was lost: {e}")
   }

@@ -24,14 +24,14 @@ test "make prints the bracket for its number" with scenarios {
 }
 
 test "make draws by the very number that it's given" (number: Int) with scenarios {
-  expected = report.of_draw(draw.make(entrants.read(six), number))
+  expected = report.of_draw(draw.make(entrants.read(six).entrants, number))
   with_tool(() => {
     expect run_command("make six.csv --number {number}") == CommandResult { stdout: expected }
   })
 }
 
 test "make --apart draws by the very number that it's given" (number: Int) with scenarios {
-  expected = report.of_draw(draw.make_apart(entrants.read(six), number))
+  expected = report.of_draw(draw.make_apart(entrants.read(six).entrants, number))
   expect expected.starts_with("Draw number {number}, clubs apart: 6 players, 3 seeds, 2 byes\n")
   with_tool(() => {
     expect run_command("make six.csv -n {number} --apart") == CommandResult { stdout: expected }

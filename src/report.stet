@@ -2,6 +2,7 @@
 import unicode
 import ./bracket { Match }
 import ./draw { Draw }
+import ./entrants { Lines }
 import ./look_alikes
 import ./meetings
 import ./players { Name, Player }
@@ -29,6 +30,13 @@ pub fn of_withdrawal(leaver: Player, before: Draw, after: Draw, reserve: Player?
   }
 
   [text, changes(before.matches, after.matches, reserve), of_draw(after)].join("\n")
+}
+
+// Returns one line for all of a list's rows that run over several lines, if it has any.
+pub fn list_warnings(wrapped_rows: [Lines]) -> List<Text> {
+  if wrapped_rows.is_empty() { return [] }
+  lines = wrapped_rows.map(row => "{row.first}-{row.last}").join(", ")
+  ["quote marks join several lines into one row, so check that nobody is missing: lines {lines}"]
 }
 
 // Returns a line for each group of clubs that look alike, and then for each group of names.
