@@ -1,5 +1,7 @@
 // These tests run the real main, to see what an organizer hears of a club or a name that was only
 // meant to fill a cell.
+import random
+import shlex
 import server/scenarios { run_command }
 import ./main
 
@@ -18,5 +20,51 @@ test "a dash stays a club, and each command warns of it" with scenarios {
     expect made.stderr == club_warning("-")
     expect run_command("show d.json") == made
     expect run_command("withdraw d.json Di").stderr == club_warning("-")
+  })
+}
+
+// No two of these look alike, but for the marks, so a draw is given at most one of those.
+const marks: List<Text> = [
+  "-",
+  "—",
+  "?",
+  "- / -",
+  "...",
+  "∅",
+  "😀",
+  "\u{2bc}",
+  "\u{301}",
+  "-\u{3164}",
+]
+
+const real_clubs: List<Text> = ["", "N/A", "-x-", "(7)", "Ω", "李", "٣", "कमल", "Ⅷ"]
+
+data Entrant { name: Text, club: Text }
+
+fn warnings_for(field: [Entrant]) -> Text {
+  marks.filter(club => field.any(entrant => entrant.club == club)).map(club_warning).join("")
+}
+
+test "every bracket comes with a warning of just the placeholders in it" (number: Int)
+    with scenarios {
+  set_time_limit(120s)
+  var rng = random.new(number)
+  clubs = rng.sample(marks, 1) + rng.sample(real_clubs, 3)
+  entrants = List.filled_by(8, at => Entrant { name: "P{at}", club: clubs[rng.below(clubs.size)] })
+  var field = copy entrants[2..], reserves = copy entrants[..2]
+  with_rows(field.map(entrant => "{entrant.name},{entrant.club},\n").join(""), () => {
+    var printed = run_command("make list.csv --number {number} --save d.json")
+    loop {
+      expect printed.exit_code == 0 and printed.stderr == warnings_for(field)
+      expect run_command("show d.json").stderr == warnings_for(field)
+      if field.size == 2 { break }
+      var command: List<Text> = ["withdraw", "d.json", field.remove(rng.below(field.size)).name]
+      if reserves.pop() is some(reserve) {
+        command += ["--reserve={reserve.name}", "--club={reserve.club}"]
+        field.push(reserve)
+      }
+
+      printed = run_command(shlex.join(command))
+    }
   })
 }
