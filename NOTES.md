@@ -45,6 +45,8 @@
 - A warning gives each spelling once, as the draw holds it, in code point order. Clubs come before
   names, and then lines go by their first spelling. Withdrawn players don't count, and a refused
   command gives no warning. Spellings with nothing but marks, such as ? and -, look alike.
+- A club with no letter or digit is still a club, and gets a warning. Any numeral, such as Ⅷ, counts
+  as a digit. What look-alikes ignore, such as ʼ or an invisible character, isn't a letter.
 - A club is printed as its alphabetically first member in the list spelled it. A reserve's spelling
   is used only if nobody in the bracket, the leaver included, is in that club.
 - A name with ( or [ in it is quoted in the bracket, so it can't pass for a bye, a seed or a club.

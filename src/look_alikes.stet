@@ -1,5 +1,5 @@
-// Spellings that don't match, but that a person could take for the same. They're only ever pointed
-// out, so nothing here may affect a draw.
+// Spellings that a person could take for one another, or for an empty place. They're only ever
+// pointed out, so nothing here may affect a draw.
 import unicode
 import ./players { Name }
 
@@ -31,6 +31,15 @@ pub fn groups(spellings: [Name]) -> List<List<Name>> {
 pub fn of(typed: Str, spellings: [Name]) -> List<Name> {
   wanted = outline(typed)
   spellings.filter(spelling => outline(spelling) == wanted).sorted()
+}
+
+// The club has no letter or digit, as with a dash.
+pub fn is_like_no_club(club: Str) -> Bool {
+  not outline(club).chars.any(c => unicode.is_letter(c) or is_numeral(c))
+}
+
+fn is_numeral(c: Char) -> Bool {
+  unicode.category(c) is :decimal_number | :letter_number | :other_number
 }
 
 // Returns the key without its spaces, punctuation, symbols and accents.

@@ -109,8 +109,14 @@ fn warnings_among(kind: Str, present: [Text]) -> Text {
 }
 
 fn warnings_for(field: [Entrant]) -> Text {
-  warnings_among("clubs", field.map(entrant => entrant.club))
+  clubs = field.map(entrant => entrant.club)
+  warnings_among("clubs", clubs)
     + warnings_among("names", field.map(entrant => entrant.name))
+    + among(clubs, ["?", "(-)"])
+      .map(
+        club => "draw: warning: \"{club}\" counts as a club, so leave the cell blank for no club\n"
+      )
+      .join("")
 }
 
 test "every bracket comes with a warning of just the look-alikes in it" (number: Int)

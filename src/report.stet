@@ -39,7 +39,7 @@ pub fn list_warnings(wrapped_rows: [Lines]) -> List<Text> {
   ["quote marks join several lines into one row, so check that nobody is missing: lines {lines}"]
 }
 
-// Returns a line for each group of clubs that look alike, and then for each group of names.
+// Returns a line for each thing in the bracket that may not be what the organizer meant.
 pub fn warnings(drawn: Draw) -> List<Text> {
   claim every a in bracket.everyone_in(drawn.matches) {
     every b in bracket.everyone_in(drawn.matches) {
@@ -49,8 +49,18 @@ pub fn warnings(drawn: Draw) -> List<Text> {
   }
 
   everyone = bracket.players_in(drawn.matches)
-  warnings_of("clubs", everyone.filter_map(player => player.club))
+  clubs = everyone.filter_map(player => player.club)
+  warnings_of("clubs", clubs)
     + warnings_of("names", everyone.map(player => player.name))
+    + no_club_warnings(clubs)
+}
+
+fn no_club_warnings(clubs: [Name]) -> List<Text> {
+  Set.of(clubs)
+    .keys()
+    .filter(club => look_alikes.is_like_no_club(club))
+    .sorted()
+    .map(club => "\"{club}\" counts as a club, so leave the cell blank for no club")
 }
 
 spec fn warns_if_alike(lines: [Text], a: Str, b: Str) -> Bool {
