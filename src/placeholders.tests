@@ -23,6 +23,23 @@ test "a dash stays a club, and each command warns of it" with scenarios {
   })
 }
 
+fn bye_warning(name: Str) -> Text {
+  "draw: warning: \"{name}\" counts as a player, and the draw adds its own byes\n"
+}
+
+test "an entrant named Bye stays a player, and each command warns of it" with scenarios {
+  name = each("Bye", "BYE 2", "(bye)")
+  with_rows("Al,,1\nBo,,2\nCy,,\nDi,,\nEd,,\nFay,,\n{name},,\n", () => {
+    made = run_command("make list.csv --number 1 --save d.json")
+    expect made.exit_code == 0
+      and made.stdout.starts_with("Draw number 1: 7 players, 2 seeds, 1 bye")
+    expect made.stderr == bye_warning(name)
+    expect run_command("show d.json") == made
+    expect run_command("withdraw d.json Di").stderr == bye_warning(name)
+    expect run_command("withdraw d.json '{name}'").stderr == ""
+  })
+}
+
 // No two of these look alike, but for the marks, so a draw is given at most one of those.
 const marks: List<Text> = [
   "-",
