@@ -55,11 +55,22 @@ const marks: List<Text> = [
 ]
 
 const real_clubs: List<Text> = ["", "N/A", "-x-", "(7)", "Ω", "李", "٣", "कमल", "Ⅷ"]
+const byes: List<Text> = ["Bye", "BYE 2", "(bye) 10", "b.y.e. #007", "Bÿe-3", "B\u{200b}ye4"]
+
+const real_names: List<Text> = [
+  "Tom Bye", "Byers", "Bye 2b", "2 Bye", "Bye ٢", "By", "Bye Bye", "5",
+]
 
 data Entrant { name: Text, club: Text }
 
 fn warnings_for(field: [Entrant]) -> Text {
   marks.filter(club => field.any(entrant => entrant.club == club)).map(club_warning).join("")
+    + field
+      .map(entrant => entrant.name)
+      .filter(name => byes.has(name))
+      .sorted()
+      .map(bye_warning)
+      .join("")
 }
 
 test "every bracket comes with a warning of just the placeholders in it" (number: Int)
@@ -67,7 +78,8 @@ test "every bracket comes with a warning of just the placeholders in it" (number
   set_time_limit(120s)
   var rng = random.new(number)
   clubs = rng.sample(marks, 1) + rng.sample(real_clubs, 3)
-  entrants = List.filled_by(8, at => Entrant { name: "P{at}", club: clubs[rng.below(clubs.size)] })
+  entrants = rng.sample(byes + real_names, 8)
+    .map(name => Entrant { name, club: clubs[rng.below(clubs.size)] })
   var field = copy entrants[2..], reserves = copy entrants[..2]
   with_rows(field.map(entrant => "{entrant.name},{entrant.club},\n").join(""), () => {
     var printed = run_command("make list.csv --number {number} --save d.json")
