@@ -50,7 +50,7 @@
 - A club is printed as its alphabetically first member in the list spelled it. A reserve's spelling
   is used only if nobody in the bracket, the leaver included, is in that club.
 - A name with ( or [ in it is quoted in the bracket, so it can't pass for a bye, a seed or a club.
-  An entrant named "Bye" is a player like any other.
+  An entrant named "Bye" is a player like any other, but gets a warning, as does "Bye 12".
 - Two entrants can't share a name, even in different clubs, since a withdrawal goes by name.
 - The list needs each of the three columns once, in any order, and every row needs a cell for each
   heading. Other columns are ignored, and so are rows that look blank, even above the headings.

@@ -42,6 +42,11 @@ fn is_numeral(c: Char) -> Bool {
   unicode.category(c) is :decimal_number | :letter_number | :other_number
 }
 
+// The name matches or looks like Bye, alone or followed by a number.
+pub fn is_like_bye(name: Str) -> Bool {
+  outline(name).strip_prefix("bye") is some(rest) and rest.bytes.all(byte => byte.is_digit())
+}
+
 // Returns the key without its spaces, punctuation, symbols and accents.
 fn outline(spelling: Str) -> Text {
   var kept = ""

@@ -50,9 +50,11 @@ pub fn warnings(drawn: Draw) -> List<Text> {
 
   everyone = bracket.players_in(drawn.matches)
   clubs = everyone.filter_map(player => player.club)
+  names = everyone.map(player => player.name)
   warnings_of("clubs", clubs)
-    + warnings_of("names", everyone.map(player => player.name))
+    + warnings_of("names", names)
     + no_club_warnings(clubs)
+    + bye_warnings(names)
 }
 
 fn no_club_warnings(clubs: [Name]) -> List<Text> {
@@ -61,6 +63,13 @@ fn no_club_warnings(clubs: [Name]) -> List<Text> {
     .filter(club => look_alikes.is_like_no_club(club))
     .sorted()
     .map(club => "\"{club}\" counts as a club, so leave the cell blank for no club")
+}
+
+fn bye_warnings(names: [Name]) -> List<Text> {
+  names
+    .filter(name => look_alikes.is_like_bye(name))
+    .sorted()
+    .map(name => "\"{name}\" counts as a player, and the draw adds its own byes")
 }
 
 spec fn warns_if_alike(lines: [Text], a: Str, b: Str) -> Bool {
