@@ -176,3 +176,32 @@ test "withdraw never guesses, and suggests just the players who look alike" (num
     }
   })
 }
+
+fn return_warning(reserve: Text, withdrawn: [Text]) -> Text {
+  family = families.first_where(row => row.has(reserve)) else panic("it's one of the spellings")
+  alike = among(withdrawn, family)
+  if alike.is_empty() { return "" }
+  "draw: warning: the reserve \"{reserve}\" looks like someone who has withdrawn: "
+    + "\"{alike.join(`", "`)}\"\n"
+}
+
+test "a reserve comes with a warning of just the withdrawn who look alike" (number: Int)
+    with scenarios {
+  set_time_limit(120s)
+  var rng = random.new(number)
+  var waiting = rng.sample(families, 4).flat_map(family => family), withdrawn = List<Text>()
+  rng.shuffle(edit waiting)
+  var field = waiting.split_off(waiting.size - 3).map(name => Entrant { name, club: "" })
+  with_list(list_of(field), () => {
+    _ = run_command("make list.csv --number {number} --save d.json")
+    for name in waiting {
+      leaver = field.remove(rng.below(field.size)).name
+      withdrawn.push(leaver)
+      field.push(Entrant { name, club: "" })
+      printed = run_command(shlex.join(["withdraw", "d.json", leaver, "--reserve", " {name} "]))
+      expect printed.exit_code == 0
+      expect printed.stderr == return_warning(name, withdrawn) + warnings_for(field)
+      expect run_command("show d.json").stderr == warnings_for(field)
+    }
+  })
+}
