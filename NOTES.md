@@ -42,9 +42,10 @@
   the stroke in đ, ħ, ł, ø and ŧ. So Łódź looks like Lodz. The vowel signs of Hindi or Thai and the
   voicing marks of Japanese are part of the spelling, and æ isn't read as ae. The apostrophes that
   Unicode counts as letters, ʼ and ʻ, are punctuation.
-- A warning gives each spelling once, as the draw holds it, in code point order. Clubs come before
-  names, and then lines go by their first spelling. Withdrawn players don't count, and a refused
-  command gives no warning. Spellings with nothing but marks, such as ? and -, look alike.
+- A warning gives each spelling once, as the draw holds it, in code point order. One about the list
+  or the reserve comes first. Then come look-alike clubs, look-alike names, clubs with no letter or
+  digit and names like Bye, and lines of one kind go by their first spelling. Withdrawn players
+  don't count for those four. Spellings with nothing but marks, such as ? and -, look alike.
 - A club with no letter or digit is still a club, and gets a warning. Any numeral, such as Ⅷ, counts
   as a digit. What look-alikes ignore, such as ʼ or an invisible character, isn't a letter.
 - A club is printed as its alphabetically first member in the list spelled it. A reserve's spelling
@@ -84,7 +85,8 @@
   bracket whose name looks like it, in code point order.
 - Neither of the last two players can withdraw without a reserve, and a withdrawal can't be undone.
   To go back, make the draw again in a new file, and repeat the other withdrawals.
-- A reserve whose name or club only looks like another is accepted, with the usual warning.
+- A reserve whose name or club only looks like another is accepted, with a warning. If the other
+  has withdrawn, only that command gives it.
 - If a reserve could be refused for several reasons, the first of these is given: the leaver's name,
   a name or club that a list would refuse, a leaver who's a seed, and a name that's taken.
 - A saved draw that was edited is accepted if it keeps rules 2 to 5. It isn't compared with its

@@ -127,7 +127,11 @@ fn revise(before: Draw, leaver: Player, options: Withdraw) -> Outcome {
 
   after = before.with_reserve(leaver, entrant)
   reserve = after.player_named(entrant.name)  // This has the draw's spelling of their club.
-  Outcome { printout: report.of_withdrawal(leaver, before, after, reserve), drawn: after }
+  Outcome {
+    printout: report.of_withdrawal(leaver, before, after, reserve),
+    input_warnings: report.reserve_warnings(reserve, after),
+    drawn: after,
+  }
 }
 
 fn load(file: cli.File, contents: [u8]) -> Draw {

@@ -39,6 +39,14 @@ pub fn list_warnings(wrapped_rows: [Lines]) -> List<Text> {
   ["quote marks join several lines into one row, so check that nobody is missing: lines {lines}"]
 }
 
+// Returns one line for all those who have withdrawn and look like the reserve, if there are any.
+pub fn reserve_warnings(reserve: Player, after: Draw) -> List<Text> {
+  alike = look_alikes.of(reserve.name, after.withdrawn)
+  if alike.is_empty() { return [] }
+  names = players.quoted(alike, ", ")
+  ["the reserve \"{reserve.name}\" looks like someone who has withdrawn: {names}"]
+}
+
 // Returns a line for each thing in the bracket that may not be what the organizer meant.
 pub fn warnings(drawn: Draw) -> List<Text> {
   claim every a in bracket.everyone_in(drawn.matches) {
