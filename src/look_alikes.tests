@@ -59,6 +59,15 @@ test "withdraw suggests a name that differs by an apostrophe" with scenarios {
   })
 }
 
+test "an iota subscript is an accent, for warnings and for suggestions" with scenarios {
+  with_list("name,club,seed\nAl,Θρᾴκη,\nBo,Θράκη,\nἩρῴδης,East,\nDi,West,\n", () => {
+    expect run_command("make list.csv --number 1 --save d.json").stderr
+      == warning("clubs", `"Θράκη", "Θρᾴκη"`)
+    expect withdraw("Ηρώδης")
+      == refusal("Ηρώδης", `nobody in the draw has that name. Did you mean "Ἡρῴδης"?`)
+  })
+}
+
 // Two of these look alike just if they're in the same row. No two of them match.
 const families: List<List<Text>> = [
   ["St Mary's", "St Mary’s", "St Mary\u{2bc}s", "ST. MARYS", "stmarys"],
