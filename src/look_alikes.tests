@@ -1,6 +1,7 @@
 // These tests run the real main, to see what an organizer hears of spellings that look alike.
 import random { Rng }
 import shlex
+import unicode
 import server/scenarios { CommandResult, read_file, run_command }
 import ./main
 
@@ -213,4 +214,36 @@ test "a reserve comes with a warning of just the withdrawn who look alike" (numb
       expect run_command("show d.json").stderr == warnings_for(field)
     }
   })
+}
+
+fn chars_in(category: Str) -> List<Char> {
+  ranges = unicode.category_ranges(category) else panic("it's one of Unicode's categories")
+  var found = List<Char>()
+  for range in ranges.chunks(2) {
+    for code in range[0]..=range[1] { found.push(Char.of(u32(code)) else panic("it's assigned")) }
+  }
+
+  found
+}
+
+test "every mark is an accent on a letter of the five scripts" {
+  letter = each("a", "Ø", "α", "Ω", "ж", "ש", "ب")
+  before = each("", "\u{301}", "\u{200b}")
+  for mark in chars_in("M") {
+    expect outline("{letter}{before}{mark}x") == outline("{letter}x")
+  }
+}
+
+test "every accented letter of the five scripts looks like its plain one" {
+  for letter in chars_in("L") {
+    if unicode.script(letter) is :latin | :greek | :cyrillic | :hebrew | :arabic {
+      plain = unicode.nfd("{letter}").char_list()[0]
+      expect outline("{letter}") == outline("{plain}")
+    }
+  }
+}
+
+test "the marks of other scripts are part of the spelling, even after a Latin letter" {
+  (marked, plain) = each(("को", "क"), ("กิ", "ก"), ("が", "か"))
+  expect outline("a{marked}") != outline("a{plain}")
 }
