@@ -42,6 +42,8 @@
   the stroke in đ, ħ, ł, ø and ŧ. So Łódź looks like Lodz. The vowel signs of Hindi or Thai and the
   voicing marks of Japanese are part of the spelling, and æ isn't read as ae. The apostrophes that
   Unicode counts as letters, ʼ and ʻ, are punctuation.
+- A Greek iota subscript is an accent, so Θρᾴκη looks like Θράκη, and not like Θραικη. For matching,
+  it's the letter ι.
 - A warning gives each spelling once, as the draw holds it, in code point order. One about the list
   or the reserve comes first. Then come look-alike clubs, look-alike names, clubs with no letter or
   digit and names like Bye, and lines of one kind go by their first spelling. Withdrawn players

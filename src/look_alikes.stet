@@ -49,23 +49,42 @@ pub fn is_like_bye(name: Str) -> Bool {
 
 // Returns the key without its spaces, punctuation, symbols and accents.
 fn outline(spelling: Str) -> Text {
+  // The accents go first, since a key turns the Greek iota subscript into a letter.
   var kept = ""
-  for c in unicode.nfd(players.key(spelling)).chars {
+  for c in unicode.nfd(players.key(without_accents(spelling))).chars {
     if not is_ignored(c) { kept.push_char(plain_letter(c)) }
   }
 
   kept
 }
 
+fn without_accents(spelling: Str) -> Text {
+  var kept = "", base: Char = ' '
+  for c in unicode.nfd(spelling).chars {
+    is_mark = unicode.category(c) is :nonspacing_mark | :spacing_mark | :enclosing_mark
+    if is_always_accent(c) or (is_mark and takes_accents(base)) { continue }
+    if not is_mark and not unicode.is_default_ignorable(c) { base = c }
+    kept.push_char(c)
+  }
+
+  kept
+}
+
+// In other scripts, marks such as the vowel signs of Hindi and Thai do the work of letters.
+fn takes_accents(base: Char) -> Bool {
+  unicode.is_letter(base)
+    and unicode.script(base) is :latin | :greek | :cyrillic | :hebrew | :arabic
+}
+
 fn is_ignored(c: Char) -> Bool {
-  c.is_space() or unicode.is_punctuation_or_symbol(c) or is_apostrophe(c) or is_accent(c)
+  c.is_space() or unicode.is_punctuation_or_symbol(c) or is_apostrophe(c)
 }
 
 // Unicode counts these as letters, as in OʼBrien and Hawaiʻi.
 fn is_apostrophe(c: Char) -> Bool { c is '\u{2b9}'..='\u{2bf}' }
 
-// Other marks, such as the vowel signs of Hindi and Thai, do the work of letters.
-fn is_accent(c: Char) -> Bool {
+// These are accents whatever they're on, as is the stroke that NFD parts from ≠.
+fn is_always_accent(c: Char) -> Bool {
   match c {
     // Latin, Greek, Cyrillic, Hebrew and Arabic
     '\u{300}'..='\u{6ff}' => unicode.category(c) == :nonspacing_mark
