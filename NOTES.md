@@ -1,10 +1,7 @@
 # Notes
 
 ## Open questions about the spec
-- A reserve is to have the leaver's opponent or bye, but that can break rule 5. The reserve may be
-  the opponent's clubmate, or the leaver's going may let two other clubmates be parted. In just those
-  cases rule 5 wins: the reserve is accepted, and players are swapped as after any withdrawal. Would
-  you rather have such a reserve refused, or have the clash stand?
+None.
 
 ## Rules that must always hold
 1. With or without `--apart`, the same entrants, number and run of withdrawals and reserves always
@@ -30,9 +27,12 @@
     second-round match between clubmates with byes.
 12. A reserve is unseeded, never replaces a seed, and never has the name of anyone who's playing or
     has withdrawn. They take the leaver's line and nobody moves, unless that would break rule 5.
+    Then they're still accepted, and players are swapped to part clubmates.
 13. A refused command leaves the saved draw as it was.
 14. No entrant's line is read as part of another row without a refusal, or a warning that covers
     that line.
+15. A warning changes neither the printout, the saved draw nor the exit code, and a refused command
+    gives none.
 
 ## Other rules that a user would notice
 - Names and clubs match whatever their case, spacing or invisible characters. Accents and
