@@ -105,7 +105,8 @@ test "a reserve who only looks like a player comes in with a warning" with scena
 test "a reserve who looks like the leaver comes in with a warning, just once" with scenarios {
   with_draw(cup, () => {
     expect withdraw("'Zoë Kim' --reserve 'Zoe Kim'").stderr
-      == "draw: warning: the reserve \"Zoe Kim\" looks like someone who has withdrawn: \"Zoë Kim\"\n"
+      == "draw: warning: the reserve \"Zoe Kim\" looks like someone who has withdrawn: "
+        + "\"Zoë Kim\"\n"
     expect run_command("show d.json").stderr == ""
     expect run_command(gus_for_dee).stderr == ""
   })
