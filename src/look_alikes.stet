@@ -29,6 +29,10 @@ pub fn groups(spellings: [Name]) -> List<List<Name>> {
 
 // Returns the spellings that look like one which matches none of them, in code point order.
 pub fn of(typed: Str, spellings: [Name]) -> List<Name> {
+  claim every spelling in spellings {
+    if are_alike(typed, spelling) { result.has(spelling) }
+  }
+
   wanted = outline(typed)
   spellings.filter(spelling => outline(spelling) == wanted).sorted()
 }

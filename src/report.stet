@@ -41,10 +41,15 @@ pub fn list_warnings(wrapped_rows: [Lines]) -> List<Text> {
 
 // Returns one line for all those who have withdrawn and look like the reserve, if there are any.
 pub fn reserve_warnings(reserve: Player, after: Draw) -> List<Text> {
+  claim every gone in after.withdrawn { warns_if_alike(result, reserve.name, gone) }
+
   alike = look_alikes.of(reserve.name, after.withdrawn)
   if alike.is_empty() { return [] }
   names = players.quoted(alike, ", ")
-  ["the reserve \"{reserve.name}\" looks like someone who has withdrawn: {names}"]
+  line = "the reserve \"{reserve.name}\" looks like someone who has withdrawn: {names}"
+  prove line.contains(reserve.name)
+  prove every gone in alike { line.contains(gone) }
+  [line]
 }
 
 // Returns a line for each thing in the bracket that may not be what the organizer meant.
@@ -56,6 +61,14 @@ pub fn warnings(drawn: Draw) -> List<Text> {
     }
   }
 
+  claim every player in bracket.everyone_in(drawn.matches) {
+    if player.club is some(club) and look_alikes.is_like_no_club(club) { mentions(result, club) }
+  }
+
+  claim every player in bracket.everyone_in(drawn.matches) {
+    if look_alikes.is_like_bye(player.name) { mentions(result, player.name) }
+  }
+
   everyone = bracket.players_in(drawn.matches)
   clubs = everyone.filter_map(player => player.club)
   names = everyone.map(player => player.name)
@@ -65,19 +78,38 @@ pub fn warnings(drawn: Draw) -> List<Text> {
     + bye_warnings(names)
 }
 
+spec fn mentions(lines: [Text], spelling: Str) -> Bool {
+  any line in lines { line.contains(spelling) }
+}
+
 fn no_club_warnings(clubs: [Name]) -> List<Text> {
-  Set.of(clubs)
-    .keys()
-    .filter(club => look_alikes.is_like_no_club(club))
-    .sorted()
-    .map(club => "\"{club}\" counts as a club, so leave the cell blank for no club")
+  claim every club in clubs {
+    if look_alikes.is_like_no_club(club) { mentions(result, club) }
+  }
+
+  in_order = Set.of(clubs).keys().sorted()
+  prove every club in clubs { in_order.has(club) }
+  found = in_order.filter(club => look_alikes.is_like_no_club(club))
+  quote_each(found, "counts as a club, so leave the cell blank for no club")
 }
 
 fn bye_warnings(names: [Name]) -> List<Text> {
-  names
-    .filter(name => look_alikes.is_like_bye(name))
-    .sorted()
-    .map(name => "\"{name}\" counts as a player, and the draw adds its own byes")
+  claim every name in names {
+    if look_alikes.is_like_bye(name) { mentions(result, name) }
+  }
+
+  found = names.filter(name => look_alikes.is_like_bye(name)).sorted()
+  prove every name in names {
+    if look_alikes.is_like_bye(name) { found.has(name) }
+  }
+
+  quote_each(found, "counts as a player, and the draw adds its own byes")
+}
+
+fn quote_each(spellings: [Name], remark: Str) -> List<Text> {
+  claim every spelling in spellings { mentions(result, spelling) }
+
+  spellings.map(spelling => "\"{spelling}\" {remark}")
 }
 
 spec fn warns_if_alike(lines: [Text], a: Str, b: Str) -> Bool {
