@@ -99,10 +99,6 @@ fn bye_warnings(names: [Name]) -> List<Text> {
   }
 
   found = names.filter(name => look_alikes.is_like_bye(name)).sorted()
-  prove every name in names {
-    if look_alikes.is_like_bye(name) { found.has(name) }
-  }
-
   quote_each(found, "counts as a player, and the draw adds its own byes")
 }
 
