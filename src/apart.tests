@@ -60,7 +60,7 @@ test "players who differ only in name are as likely to be moved, and to end in e
 test "the number decides between swaps that would do equally well" {
   // Seeds 1 and 3 are in one half, so either seed 3 or their whole match has to change halves.
   field = model.field("a-a-----", 8)
-  ordinary = apart_model.bracket_of(field, [1, 8, 3, 6, 4, 5, 2, 7])
+  ordinary = model.bracket_of(field, [1, 8, 3, 6, 4, 5, 2, 7])
   var with_opponent = 0
   for number in 0..400 {
     var lots = random.new(number)

@@ -1,7 +1,6 @@
-// What the ticket asks of `--apart`, in a slow and obvious form that shares no logic with the
-// program.
+// The rules of `--apart`, in a slow and obvious form that shares no logic with the program.
 import ./bracket { Match }
-import ./model
+import ./model { bracket_of }
 import ./players { Player }
 
 // Returns each player and the index of their match, from top to bottom.
@@ -119,11 +118,6 @@ fn with_stand_in(pair: Match, leaver: Player, stand_in: Player) -> Match {
 pub fn improvements(matches: [Match], ordinary: [Match]) -> List<List<Match>> {
   now = counts(matches)
   every_swap(matches).filter(swapped => counts(swapped) < now and keeps_limits(swapped, ordinary))
-}
-
-// Makes a bracket from the entrants' numbers, which start at 1. A 0 is a bye.
-pub fn bracket_of(field: [Player], lines: [Int]) -> List<Match> {
-  lines.chunks(2).map(pair => Match { first: field[pair[0] - 1], second: field.get(pair[1] - 1) })
 }
 
 test "the model counts clashes, clubmates with byes, and then pairs by round" {

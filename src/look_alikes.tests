@@ -3,17 +3,13 @@ import random { Rng }
 import shlex
 import unicode
 import server/scenarios { CommandResult, read_file, run_command }
-import ./main
+import ./harness { Entrant, club_warning, list_of, refused_withdrawal, with_list }
 
 const cup = "name,club,seed\nAl O’Brien,St Mary's,\nBo,St Mary’s,\nCy,East,\nDi,West,\n"
 const cup_drawn: Str = embed "../test/published/cup.out"
 const cup_revised: Str = embed "../test/published/cup-without-cy.out"
 const twice_drawn: Str = embed "../test/published/twice.out"
 const izmir_drawn: Str = embed "../test/published/izmir.out"
-
-fn with_list(list: Str, scene: fn()) {
-  scenarios.run(main.main, autostart: false, files: [("list.csv", list)], scene)
-}
 
 fn warning(kind: Str, spellings: Str) -> Text {
   "draw: warning: these {kind} look alike, but count as different: {spellings}\n"
@@ -29,7 +25,7 @@ test "each command warns of clubs that differ by an apostrophe" with scenarios {
   })
 }
 
-test "make warns of Işık and IŞIK" with scenarios {
+test "Işık and IŞIK are drawn as two clubs, with a warning" with scenarios {
   with_list("name,club,seed\nAli,Işık,\nBora,IŞIK,\nCan,Ege,\nDeniz,Yalı,\n", () => {
     expect run_command("make list.csv --number 1")
       == CommandResult { stdout: izmir_drawn, stderr: warning("clubs", `"IŞIK", "Işık"`) }
@@ -46,16 +42,14 @@ test "make warns of one person who is entered under two spellings" with scenario
 
 fn withdraw(name: Str) -> CommandResult { run_command(shlex.join(["withdraw", "d.json", name])) }
 
-fn refusal(typed: Str, reason: Str) -> CommandResult {
-  CommandResult { exit_code: 1, stderr: "draw: can't withdraw \"{typed}\": {reason}\n" }
-}
-
 test "withdraw suggests a name that differs by an apostrophe" with scenarios {
   with_list(cup, () => {
     _ = run_command("make list.csv --number 1 --save d.json")
     before = read_file("d.json")
-    expect withdraw("Al O'Brien")
-      == refusal("Al O'Brien", `nobody in the draw has that name. Did you mean "Al O’Brien"?`)
+    expect withdraw("Al O'Brien") == refused_withdrawal(
+      "Al O'Brien",
+      `nobody in the draw has that name. Did you mean "Al O’Brien"?`,
+    )
     expect read_file("d.json") == before
   })
 }
@@ -65,7 +59,7 @@ test "an iota subscript is an accent, for warnings and for suggestions" with sce
     expect run_command("make list.csv --number 1 --save d.json").stderr
       == warning("clubs", `"Θράκη", "Θρᾴκη"`)
     expect withdraw("Ηρώδης")
-      == refusal("Ηρώδης", `nobody in the draw has that name. Did you mean "Ἡρῴδης"?`)
+      == refused_withdrawal("Ηρώδης", `nobody in the draw has that name. Did you mean "Ἡρῴδης"?`)
   })
 }
 
@@ -92,16 +86,10 @@ const families: List<List<Text>> = [
 
 const all_spellings: List<Text> = families.flat_map(family => family)
 
-data Entrant { name: Text, club: Text }
-
 fn field_by_lot(edit rng: Rng) -> List<Entrant> {
   clubs = rng.sample(all_spellings, 12) + [""]
   rng.sample(all_spellings, 3 + rng.below(14))
     .map(name => Entrant { name, club: clubs[rng.below(clubs.size)] })
-}
-
-fn list_of(field: [Entrant]) -> Text {
-  "name,club,seed\n" + field.map(entrant => "{entrant.name},{entrant.club},\n").join("")
 }
 
 // Returns those of a family who are present, in code point order.
@@ -122,11 +110,7 @@ fn warnings_for(field: [Entrant]) -> Text {
   clubs = field.map(entrant => entrant.club)
   warnings_among("clubs", clubs)
     + warnings_among("names", field.map(entrant => entrant.name))
-    + among(clubs, ["?", "(-)"])
-      .map(
-        club => "draw: warning: \"{club}\" counts as a club, so leave the cell blank for no club\n"
-      )
-      .join("")
+    + among(clubs, ["?", "(-)"]).map(club_warning).join("")
 }
 
 test "every bracket comes with a warning of just the look-alikes in it" (number: Int)
@@ -181,7 +165,8 @@ test "withdraw never guesses, and suggests just the players who look alike" (num
     for name in withdrawn { expect withdraw(name).exit_code == 0 }
     before = read_file("d.json")
     for typed in all_spellings.filter(spelling => not playing.has(spelling)) {
-      expect withdraw(typed) == refusal(typed, reason_to_refuse(typed, playing, withdrawn))
+      expect withdraw(typed)
+        == refused_withdrawal(typed, reason_to_refuse(typed, playing, withdrawn))
       expect read_file("d.json") == before
     }
   })

@@ -3,52 +3,45 @@ import random
 import server/scenarios {
   CommandResult, check_all_or_nothing, check_concurrent, read_file, run_command, write_file,
 }
+import ./harness { failure, refused_withdrawal, with_list }
 import ./model { six }
 
 // A change to these files means that draws which were already published can't be reproduced.
 const six_drawn: Str = embed "../test/published/six.out"
 const six_revised: Str = embed "../test/published/six-without-ann.out"
 
-fn with_tool(scene: fn()) {
-  scenarios.run(main, autostart: false, files: [("six.csv", six)], scene)
-}
-
-fn failure(exit_code: u8, message: Str) -> CommandResult {
-  CommandResult { exit_code, stderr: "draw: {message}\n" }
-}
-
 test "make prints the bracket for its number" with scenarios {
-  with_tool(() => {
-    expect run_command("make six.csv --number 42") == CommandResult { stdout: six_drawn }
+  with_list(six, () => {
+    expect run_command("make list.csv --number 42") == CommandResult { stdout: six_drawn }
   })
 }
 
 test "make draws by the very number that it's given" (number: Int) with scenarios {
   expected = report.of_draw(draw.make(entrants.read(six).entrants, number))
-  with_tool(() => {
-    expect run_command("make six.csv --number {number}") == CommandResult { stdout: expected }
+  with_list(six, () => {
+    expect run_command("make list.csv --number {number}") == CommandResult { stdout: expected }
   })
 }
 
 test "make --apart draws by the very number that it's given" (number: Int) with scenarios {
   expected = report.of_draw(draw.make_apart(entrants.read(six).entrants, number))
   expect expected.starts_with("Draw number {number}, clubs apart: 6 players, 3 seeds, 2 byes\n")
-  with_tool(() => {
-    expect run_command("make six.csv -n {number} --apart") == CommandResult { stdout: expected }
+  with_list(six, () => {
+    expect run_command("make list.csv -n {number} --apart") == CommandResult { stdout: expected }
   })
 }
 
 test "the order of the list doesn't affect the draw" (order: Int) with scenarios {
   var rows = six.lines(), rng = random.new(order)
   rng.shuffle(edit rows[1..])
-  with_tool(() => {
+  with_list(six, () => {
     write_file("shuffled.csv", rows.join("\n"))
     expect run_command("make shuffled.csv -n 42") == CommandResult { stdout: six_drawn }
   })
 }
 
 test "unavoidable clashes are reported" with scenarios {
-  with_tool(() => {
+  with_list(six, () => {
     // Only a bye for Bo or Cy would part them, and that belongs to the seed.
     write_file("three.csv", "name,club,seed\nAl,East,1\nBo,West,2\nCy,west,\n")
     expect run_command("make three.csv -n 1").stdout
@@ -57,7 +50,7 @@ test "unavoidable clashes are reported" with scenarios {
 }
 
 test "make says what's wrong with its input" with scenarios {
-  with_tool(() => {
+  with_list(six, () => {
     write_file("tie.csv", "name,club,seed\nAl,,1\nBo,,1\n")
     write_file("short.csv", "name,club,seed\nAl\n")
     expect run_command("make tie.csv -n 1")
@@ -65,40 +58,40 @@ test "make says what's wrong with its input" with scenarios {
     expect run_command("make short.csv -n 1")
       == failure(1, "short.csv: line 2: a row has a different number of cells than the header")
     expect run_command("make x -n 1") == failure(2, "x: no such file or folder")
-    expect run_command("make six.csv").exit_code == 2
-    expect run_command("make six.csv -n 1.5").exit_code == 2
+    expect run_command("make list.csv").exit_code == 2
+    expect run_command("make list.csv -n 1.5").exit_code == 2
   })
 }
 
-const make_six = "make six.csv -n 42 --save d.json"
+const make_six = "make list.csv -n 42 --save d.json"
 
 test "show prints the draw that make saved" with scenarios {
-  with_tool(() => {
+  with_list(six, () => {
     expect run_command(make_six) == CommandResult { stdout: six_drawn }
     expect run_command("show d.json") == CommandResult { stdout: six_drawn }
   })
 }
 
 test "make can be repeated, but replaces neither another draw nor the list" with scenarios {
-  with_tool(() => {
+  with_list(six, () => {
     _ = run_command(make_six)
     expect run_command(make_six) == CommandResult { stdout: six_drawn }
-    target = each("d.json", "six.csv")
+    target = each("d.json", "list.csv")
     before = read_file(target)
-    expect run_command("make six.csv -n 43 --save {target}")
+    expect run_command("make list.csv -n 43 --save {target}")
       == failure(1, "{target} already holds something else, so nothing was saved")
     expect read_file(target) == before
   })
 }
 
 test "a saved draw that was edited to break a rule is refused" with scenarios {
-  with_tool(() => {
+  with_list(six, () => {
     _ = run_command(make_six)
     file = read_file("d.json") else panic("it was saved")
     write_file("d.json", file.replace("Eli Fox", "Ann Lee"))
     expect run_command("show d.json")
       == failure(1, "d.json isn't a valid draw: a name is in it twice")
-    expect run_command("show six.csv").exit_code == 1
+    expect run_command("show list.csv").exit_code == 1
   })
 }
 
@@ -111,7 +104,7 @@ fn edited_draw(entries: [(Str, Str)], withdrawn: Str = "") -> Text {
 
 test "clubmates in an edited draw are clubmates however their club is spelled" with scenarios {
   spelling = each("north", " North", "NO\u{ad}RTH")
-  with_tool(() => {
+  with_list(six, () => {
     write_file("d.json", edited_draw([("Bo", spelling), ("Al", "North")]))
     expect run_command("show d.json").stdout
       .ends_with("\nUnavoidable club clashes in the first round:\n  Match 1: Bo v Al (North)\n")
@@ -141,7 +134,7 @@ test "clubmates in an edited draw are clubmates however their club is spelled" w
 test "an edited draw can't have a player both in it and withdrawn" with scenarios {
   withdrawn = each(`"Al"`, `"Eve", " AL"`, `"Eve", "eve"`)
   command = each("show d.json", "withdraw d.json Al")
-  with_tool(() => {
+  with_list(six, () => {
     entries = [("Al", "W"), ("Bo", "X"), ("Cy", "Y"), ("Di", "Z")]
     write_file("d.json", edited_draw(entries, withdrawn))
     expect run_command(command) == failure(1, "d.json isn't a valid draw: a name is in it twice")
@@ -149,7 +142,7 @@ test "an edited draw can't have a player both in it and withdrawn" with scenario
 }
 
 test "in an edited draw, a blank club is no club, and a blank name is refused" with scenarios {
-  with_tool(() => {
+  with_list(six, () => {
     write_file("d.json", edited_draw([("Al", " "), ("Bo", " ")]))
     expect run_command("show d.json").stdout.ends_with("\nNo clubmates meet in the first round.\n")
 
@@ -159,15 +152,15 @@ test "in an edited draw, a blank club is no club, and a blank name is refused" w
 }
 
 test "a draw is saved whole or not at all" with scenarios {
-  with_tool(() => check_all_or_nothing(make_six, reads: ["show d.json"]))
+  with_list(six, () => check_all_or_nothing(make_six, reads: ["show d.json"]))
 }
 
 test "of two draws saved to one file at once, only one is kept and printed" with scenarios {
-  with_tool(() => check_concurrent(make_six, "make six.csv -n 43 --save d.json"))
+  with_list(six, () => check_concurrent(make_six, "make list.csv -n 43 --save d.json"))
 }
 
 test "withdraw lists the changes, and saves the revised draw" with scenarios {
-  with_tool(() => {
+  with_list(six, () => {
     _ = run_command(make_six)
     expect run_command("withdraw d.json 'ann  LEE'") == CommandResult { stdout: six_revised }
     shown = run_command("show d.json").stdout
@@ -179,19 +172,17 @@ test "withdraw lists the changes, and saves the revised draw" with scenarios {
 }
 
 test "a withdrawal that's refused changes nothing" with scenarios {
-  with_tool(() => {
+  with_list(six, () => {
     write_file("three.csv", "name,club,seed\nAl,,\nBo,,\nCy,,\n")
     _ = run_command("make three.csv -n 1 --save d.json")
     expect run_command("withdraw d.json Al").exit_code == 0
     before = read_file("d.json")
     expect run_command("withdraw d.json Al")
-      == failure(1, `can't withdraw "Al": they have already withdrawn`)
+      == refused_withdrawal("Al", "they have already withdrawn")
     expect run_command("withdraw d.json Di")
-      == failure(1, `can't withdraw "Di": nobody in the draw has that name`)
-    expect run_command("withdraw d.json Bo") == failure(
-      1,
-      `can't withdraw "Bo": only two players are left, so the other wins without playing`,
-    )
+      == refused_withdrawal("Di", "nobody in the draw has that name")
+    expect run_command("withdraw d.json Bo")
+      == refused_withdrawal("Bo", "only two players are left, so the other wins without playing")
     expect read_file("d.json") == before
     expect run_command("withdraw x Al") == failure(2, "x: no such file or folder")
     expect read_file("x") is none
@@ -199,7 +190,7 @@ test "a withdrawal that's refused changes nothing" with scenarios {
 }
 
 test "a withdrawal is saved whole or not at all" with scenarios {
-  with_tool(() => {
+  with_list(six, () => {
     _ = run_command(make_six)
     check_all_or_nothing("withdraw d.json 'Ann Lee'", reads: ["show d.json"])
   })
@@ -207,14 +198,14 @@ test "a withdrawal is saved whole or not at all" with scenarios {
 
 test "a withdrawal and another command at once act as if they took turns" with scenarios {
   other = each("withdraw d.json 'Eli Fox'", "withdraw d.json 'Ann Lee'", "show d.json", make_six)
-  with_tool(() => {
+  with_list(six, () => {
     _ = run_command(make_six)
     check_concurrent("withdraw d.json 'Ann Lee'", other)
   })
 }
 
 test "an entrant whose name is (bye) isn't printed as a bye" with scenarios {
-  with_tool(() => {
+  with_list(six, () => {
     write_file("padded.csv", "name,club,seed\nAl,,1\nBo,,2\nCy,,\n(bye),,\n")
     printout = run_command("make padded.csv -n 1").stdout
     expect printout.starts_with("Draw number 1: 4 players, 2 seeds, 0 byes\n")
@@ -223,7 +214,7 @@ test "an entrant whose name is (bye) isn't printed as a bye" with scenarios {
 }
 
 test "a saved draw remembers --apart, even after a withdrawal" with scenarios {
-  with_tool(() => {
+  with_list(six, () => {
     made = run_command("{make_six} --apart")
     expect run_command("show d.json") == made and run_command("{make_six} --apart") == made
     revised = run_command("withdraw d.json 'Ann Lee'").stdout
@@ -234,7 +225,7 @@ test "a saved draw remembers --apart, even after a withdrawal" with scenarios {
 
 test "neither kind of draw is saved over the other, even if their brackets agree" with scenarios {
   (first, second) = each(("", "--apart"), ("--apart", ""))
-  with_tool(() => {
+  with_list(six, () => {
     write_file("two.csv", "name,club,seed\nAl,,1\nBo,,2\n")
     expect run_command("make two.csv -n 1 --save d.json {first}").exit_code == 0
     before = read_file("d.json")
@@ -245,12 +236,12 @@ test "neither kind of draw is saved over the other, even if their brackets agree
 }
 
 test "of the two kinds of draw saved to one file at once, only one is kept" with scenarios {
-  with_tool(() => check_concurrent(make_six, "{make_six} --apart"))
+  with_list(six, () => check_concurrent(make_six, "{make_six} --apart"))
 }
 
 test "only --apart refuses more than 1,024 players" with scenarios {
   rows = List.filled_by(1025, at => "P{at + 1},,\n")
-  with_tool(() => {
+  with_list(six, () => {
     write_file("many.csv", "name,club,seed\n{rows.join("")}")
     expect run_command("make many.csv --number 1 --apart --save d.json")
       == failure(1, "many.csv: --apart can draw at most 1,024 players")
@@ -262,7 +253,7 @@ test "only --apart refuses more than 1,024 players" with scenarios {
 test "the order of the list doesn't affect an --apart draw" (number: Int) with scenarios {
   var rows = List.filled_by(20, at => "P{at},C{at * at % 7},{if at < 5 { "{at + 1}" } else { "" }}")
   var rng = random.new(number)
-  with_tool(() => {
+  with_list(six, () => {
     write_file("sorted.csv", "name,club,seed\n{rows.join("\n")}")
     rng.shuffle(edit rows)
     write_file("shuffled.csv", "name,club,seed\n{rows.join("\n")}")
@@ -277,7 +268,7 @@ test "an edited draw isn't held to the limits of --apart" with scenarios {
     + `{"first": {"name": "Al"}}, {"first": {"name": "Bo", "seed": 1}},`
     + `{"first": {"name": "Cy"}, "second": {"name": "Di"}},`
     + `{"first": {"name": "Ed"}, "second": {"name": "Flo"}}]}`
-  with_tool(() => {
+  with_list(six, () => {
     write_file("d.json", file)
     expect run_command("show d.json").stdout.starts_with("Draw number 1, clubs apart: 6 players")
   })

@@ -35,6 +35,11 @@ pub fn field_by_lot(size: Int, clubs: Str, seed_count: Int, edit rng: Rng) -> Li
   field(letters.join(""), seed_count)
 }
 
+// Makes a bracket from the entrants' numbers, which start at 1. A 0 is a bye.
+pub fn bracket_of(field: [Player], lines: [Int]) -> List<Match> {
+  lines.chunks(2).map(pair => Match { first: field[pair[0] - 1], second: field.get(pair[1] - 1) })
+}
+
 // Returns the index of each player's match, by name.
 pub fn places(matches: [Match]) -> Map<Text, Int> {
   var found = Map<Text, Int>()

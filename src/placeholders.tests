@@ -3,18 +3,10 @@
 import random
 import shlex
 import server/scenarios { run_command }
-import ./main
-
-fn with_rows(rows: Str, scene: fn()) {
-  scenarios.run(main.main, autostart: false, files: [("list.csv", "name,club,seed\n{rows}")], scene)
-}
-
-fn club_warning(club: Str) -> Text {
-  "draw: warning: \"{club}\" counts as a club, so leave the cell blank for no club\n"
-}
+import ./harness { Entrant, club_warning, list_of, with_list }
 
 test "a dash stays a club, and each command warns of it" with scenarios {
-  with_rows("Al,-,\nBo,-,\nCy,North,\nDi,-,\n", () => {
+  with_list("name,club,seed\nAl,-,\nBo,-,\nCy,North,\nDi,-,\n", () => {
     made = run_command("make list.csv --number 1 --save d.json")
     expect made.exit_code == 0 and made.stdout.ends_with("  Match 1: Al v Bo (-)\n")
     expect made.stderr == club_warning("-")
@@ -29,7 +21,7 @@ fn bye_warning(name: Str) -> Text {
 
 test "an entrant named Bye stays a player, and each command warns of it" with scenarios {
   name = each("Bye", "BYE 2", "(bye)")
-  with_rows("Al,,1\nBo,,2\nCy,,\nDi,,\nEd,,\nFay,,\n{name},,\n", () => {
+  with_list("name,club,seed\nAl,,1\nBo,,2\nCy,,\nDi,,\nEd,,\nFay,,\n{name},,\n", () => {
     made = run_command("make list.csv --number 1 --save d.json")
     expect made.exit_code == 0
       and made.stdout.starts_with("Draw number 1: 7 players, 2 seeds, 1 bye")
@@ -61,8 +53,6 @@ const real_names: List<Text> = [
   "Tom Bye", "Byers", "Bye 2b", "2 Bye", "Bye ٢", "By", "Bye Bye", "5",
 ]
 
-data Entrant { name: Text, club: Text }
-
 fn warnings_for(field: [Entrant]) -> Text {
   marks.filter(club => field.any(entrant => entrant.club == club)).map(club_warning).join("")
     + field
@@ -81,7 +71,7 @@ test "every bracket comes with a warning of just the placeholders in it" (number
   entrants = rng.sample(byes + real_names, 8)
     .map(name => Entrant { name, club: clubs[rng.below(clubs.size)] })
   var field = copy entrants[2..], reserves = copy entrants[..2]
-  with_rows(field.map(entrant => "{entrant.name},{entrant.club},\n").join(""), () => {
+  with_list(list_of(field), () => {
     var printed = run_command("make list.csv --number {number} --save d.json")
     loop {
       expect printed.exit_code == 0 and printed.stderr == warnings_for(field)

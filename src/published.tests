@@ -5,7 +5,7 @@ import random
 import sha256
 import server/scenarios { CommandResult, read_file, run_command, write_file }
 import ./draw
-import ./main
+import ./harness { with_list }
 import ./model
 import ./players
 import ./report
@@ -23,8 +23,8 @@ const leavers = [
 ]
 
 test "a field of 27 and its 13 withdrawals come out as they were published" with scenarios {
-  scenarios.run(main.main, autostart: false, files: [("open.csv", open_list)], () => {
-    expect run_command("make open.csv -n 2027 --save d.json")
+  with_list(open_list, () => {
+    expect run_command("make list.csv -n 2027 --save d.json")
       == CommandResult { stdout: open_drawn }
     var changes = ""
     for name in leavers {
@@ -114,7 +114,7 @@ test digest_of_reserves {
 
 fn printout_for(list: Str, number: Int) -> Text {
   var printout = ""
-  scenarios.run(main.main, autostart: false, files: [("list.csv", list)], () => {
+  with_list(list, () => {
     made = run_command("make list.csv --number {number}")
     expect made.exit_code == 0
     printout = made.stdout
@@ -124,16 +124,10 @@ fn printout_for(list: Str, number: Int) -> Text {
 }
 
 const marks_drawn: Str = embed "../test/published/marks.out"
-const izmir_drawn: Str = embed "../test/published/izmir.out"
 
 test "apostrophes and full stops count in the order of the entrants" with scenarios {
   list = "name,club,seed\nO'Neill,,\nOakes,,\nJ. Smith,,\nJ Young,,\nD’Arcy,,\nDunn,,\n"
   expect printout_for(list, 3) == marks_drawn
-}
-
-test "Işık and IŞIK are drawn as two clubs" with scenarios {
-  list = "name,club,seed\nAli,Işık,\nBora,IŞIK,\nCan,Ege,\nDeniz,Yalı,\n"
-  expect printout_for(list, 1) == izmir_drawn
 }
 
 const six_by_largest: Str = embed "../test/published/six-largest-number.out"
@@ -178,10 +172,10 @@ test "--apart moves seeds 3 and 4 away from their clubmates" with scenarios {
     Dee Roy,North,4
     Eli Fox,,
     """
-  scenarios.run(main.main, autostart: false, files: [("five.csv", list)], () => {
-    expect run_command("make five.csv --number 7 --apart --save five.json")
+  with_list(list, () => {
+    expect run_command("make list.csv --number 7 --apart --save five.json")
       == CommandResult { stdout: five_apart }
-    refused = run_command("make five.csv --number 7 --save five.json")
+    refused = run_command("make list.csv --number 7 --save five.json")
     expect refused.exit_code == 1 and refused.stdout == "" and refused.stderr.contains("already")
     expect run_command("withdraw five.json 'Eli Fox'")
       == CommandResult { stdout: five_apart_revised }
@@ -198,8 +192,8 @@ test "a withdrawal from an --apart draw can leave clubmates with byes to meet" w
     Eli Fox,South,
     Fay Orr,East,
     """
-  scenarios.run(main.main, autostart: false, files: [("six.csv", list)], () => {
-    expect run_command("make six.csv --number 3 --apart --save six.json")
+  with_list(list, () => {
+    expect run_command("make list.csv --number 3 --apart --save six.json")
       == CommandResult { stdout: six_apart }
     expect run_command("withdraw six.json 'Fay Orr'") == CommandResult { stdout: six_apart_revised }
     shown = run_command("show six.json")
@@ -216,8 +210,7 @@ test "--apart reports what it can't avoid when everyone is from one club" with s
     Dee Roy,North,
     Eli Fox,North,
     """
-  scenarios.run(main.main, autostart: false, files: [("north.csv", list)], () => {
-    expect run_command("make north.csv --number 11 --apart")
-      == CommandResult { stdout: north_apart }
+  with_list(list, () => {
+    expect run_command("make list.csv --number 11 --apart") == CommandResult { stdout: north_apart }
   })
 }

@@ -3,7 +3,7 @@ import shlex
 import server/scenarios {
   CommandResult, check_all_or_nothing, check_concurrent, read_file, run_command,
 }
-import ./main
+import ./harness { failure, refused_withdrawal, with_draw }
 
 const cup = `{"number": 42, "withdrawn": [], "matches": [`
   + `{"first": {"name": "Ann Lee", "club": "North", "seed": 1}},`
@@ -30,10 +30,6 @@ const five_with_ida: Str = embed "../test/published/reserve-five-ida.out"
 const two_with_jo: Str = embed "../test/published/reserve-two-jo.out"
 
 const gus_for_dee = "withdraw d.json 'Dee Roy' --reserve 'Gus Ray' --club West"
-
-fn with_draw(file: Str, scene: fn()) {
-  scenarios.run(main.main, autostart: false, files: [("d.json", file)], scene)
-}
 
 // Also checks that the draw which was saved is the one that was printed.
 fn withdraw(arguments: Str) -> CommandResult {
@@ -112,12 +108,12 @@ test "a reserve who looks like the leaver comes in with a warning, just once" wi
   })
 }
 
-fn expect_refusal(leaver: Str, reserve: Str, club: Str, message: Str) {
+fn expect_refusal(leaver: Str, reserve: Str, club: Str, expected: CommandResult) {
   with_draw(cup, () => {
     expect run_command(gus_for_dee).exit_code == 0
     before = read_file("d.json")
     command = shlex.join(["withdraw", "d.json", leaver, "--reserve", reserve, "--club", club])
-    expect run_command(command) == CommandResult { exit_code: 1, stderr: "draw: {message}\n" }
+    expect run_command(command) == expected
     expect read_file("d.json") == before
   })
 }
@@ -133,18 +129,18 @@ test "a reserve is refused for a seed, a name that's taken or a leaver who isn't
     ("Hal Poe", "", "nobody in the draw has that name"),
     ("Zoe Kim", "Hal Poe", `nobody in the draw has that name. Did you mean "Zoë Kim"?`),
   )
-  expect_refusal(leaver, reserve, "", "can't withdraw \"{leaver}\": {reason}")
+  expect_refusal(leaver, reserve, "", refused_withdrawal(leaver, reason))
 }
 
 test "a reserve is refused if a list would refuse their name" with scenarios {
   name = each("", " \u{200b}", "Hal\u{7}", "\u{202e}Hal")
   message = "the reserve's name is blank, isn't UTF-8 or has a control character"
-  expect_refusal("Zoë Kim", name, "West", message)
+  expect_refusal("Zoë Kim", name, "West", failure(1, message))
 }
 
 test "a reserve is refused if a list would refuse their club" with scenarios {
   message = "the reserve's club isn't UTF-8 or has a control character"
-  expect_refusal("Zoë Kim", "Hal Poe", "West\u{1b}", message)
+  expect_refusal("Zoë Kim", "Hal Poe", "West\u{1b}", failure(1, message))
 }
 
 test "--club without --reserve is a bad command line" with scenarios {

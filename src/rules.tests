@@ -1,30 +1,24 @@
 import random
-import ./model
-
-// Each pair holds two positions in the field, counting from 1, with 0 for a bye.
-fn laid_out(clubs: Str, seed_count: Int, pairs: [(Int, Int)]) -> List<Match> {
-  field = model.field(clubs, seed_count)
-  pairs.map(((first, second)) => Match { first: field[first - 1], second: field.get(second - 1) })
-}
+import ./model { bracket_of }
 
 test "each kind of flaw is found" {
-  expect flaw(laid_out("a-a-", 2, [(1, 4), (2, 3)])) is none
+  expect flaw(bracket_of(model.field("a-a-", 2), [1, 4, 2, 3])) is none
   expect flaw([]) == :wrong_size
-  expect flaw(laid_out("--", 0, [(1, 0), (2, 0)])) == :wrong_size
-  expect flaw(laid_out("------", 0, [(1, 2), (3, 4), (5, 6)])) == :wrong_size
-  expect flaw(laid_out("---", 2, [(1, 3), (2, 0)])) == :misplaced_bye
-  expect flaw(laid_out("---", 1, [(1, 3), (2, 0)])) == :misplaced_bye
-  expect flaw(laid_out("----", 2, [(1, 2), (3, 4)])) == :seeds_too_close
-  expect flaw(laid_out("-----", 2, [(1, 0), (2, 0), (3, 0), (4, 5)])) == :seeds_too_close
-  expect flaw(laid_out("a-a-", 2, [(1, 3), (2, 4)])) == :avoidable_clash
-  expect flaw(laid_out("-aa", 0, [(1, 0), (2, 3)])) == :avoidable_clash
-  expect flaw(laid_out("--", 1, [(2, 1)])) == :upside_down
-  expect flaw(laid_out("---", 3, [(1, 3)])) == :misnumbered
-  expect flaw(laid_out("--", 0, [(1, 1)])) == :repeated_name
-  expect flaw(laid_out("--", 0, [(1, 2)]), ["p002"]) == :repeated_name
-  expect flaw(laid_out("--", 0, [(1, 2)]), ["Al", "AL"]) == :repeated_name
-  expect flaw(laid_out("--", 0, [(1, 2)]), ["\u{200b}"]) == :blank_name
-  expect flaw(laid_out("aA", 0, [(1, 2)])) == :two_spellings
+  expect flaw(bracket_of(model.field("--", 0), [1, 0, 2, 0])) == :wrong_size
+  expect flaw(bracket_of(model.field("------", 0), [1, 2, 3, 4, 5, 6])) == :wrong_size
+  expect flaw(bracket_of(model.field("---", 2), [1, 3, 2, 0])) == :misplaced_bye
+  expect flaw(bracket_of(model.field("---", 1), [1, 3, 2, 0])) == :misplaced_bye
+  expect flaw(bracket_of(model.field("----", 2), [1, 2, 3, 4])) == :seeds_too_close
+  expect flaw(bracket_of(model.field("-----", 2), [1, 0, 2, 0, 3, 0, 4, 5])) == :seeds_too_close
+  expect flaw(bracket_of(model.field("a-a-", 2), [1, 3, 2, 4])) == :avoidable_clash
+  expect flaw(bracket_of(model.field("-aa", 0), [1, 0, 2, 3])) == :avoidable_clash
+  expect flaw(bracket_of(model.field("--", 1), [2, 1])) == :upside_down
+  expect flaw(bracket_of(model.field("---", 3), [1, 3])) == :misnumbered
+  expect flaw(bracket_of(model.field("--", 0), [1, 1])) == :repeated_name
+  expect flaw(bracket_of(model.field("--", 0), [1, 2]), ["p002"]) == :repeated_name
+  expect flaw(bracket_of(model.field("--", 0), [1, 2]), ["Al", "AL"]) == :repeated_name
+  expect flaw(bracket_of(model.field("--", 0), [1, 2]), ["\u{200b}"]) == :blank_name
+  expect flaw(bracket_of(model.field("aA", 0), [1, 2])) == :two_spellings
 }
 
 test "the check agrees with the model on brackets that were thrown together" {

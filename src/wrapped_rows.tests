@@ -1,11 +1,7 @@
 // These tests run the real main, to see what an organizer hears of rows that take several lines.
 import random { Rng }
 import server/scenarios { CommandResult, run_command, write_file }
-import ./main
-
-fn with_list(list: Str, scene: fn()) {
-  scenarios.run(main.main, autostart: false, files: [("list.csv", list)], scene)
-}
+import ./harness { with_list }
 
 fn warning(lines: Str) -> Text {
   "draw: warning: quote marks join several lines into one row, so check that nobody is missing: "

@@ -1,8 +1,8 @@
 #!/bin/sh
-# Runs the built program, $PROGRAM, on 40,000 players whose names look alike in pairs, and whose
-# clubs all look alike.
+# Runs the built program, $PROGRAM, on very large fields that get each kind of warning.
 set -eu
 
+# These 40,000 players' names look alike in pairs, and their clubs all look alike.
 awk 'BEGIN {
   print "name,club,seed"
   for (i = 1; i <= 40000; i++) {
