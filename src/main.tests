@@ -3,7 +3,7 @@ import random
 import server/scenarios {
   CommandResult, check_all_or_nothing, check_concurrent, read_file, run_command, write_file,
 }
-import ./harness { failure, refused_withdrawal, with_list }
+import ./harness { failure, refused_withdrawal, with_draw, with_list }
 import ./model { six }
 
 // A change to these files means that draws which were already published can't be reproduced.
@@ -63,6 +63,13 @@ test "make says what's wrong with its input" with scenarios {
   })
 }
 
+test "a mistake's line number counts wrapped rows and blank lines" with scenarios {
+  with_list("name,club,seed\n\"Al\nAmes\",,1\n\nBo,,1\n", () => {
+    expect run_command("make list.csv --number 1")
+      == failure(1, "list.csv: line 5: this seed is also on line 2")
+  })
+}
+
 const make_six = "make list.csv -n 42 --save d.json"
 
 test "show prints the draw that make saved" with scenarios {
@@ -96,10 +103,10 @@ test "a saved draw that was edited to break a rule is refused" with scenarios {
 }
 
 // Returns a saved draw with these players in its matches, two by two.
-fn edited_draw(entries: [(Str, Str)], withdrawn: Str = "") -> Text {
+fn edited_draw(entries: [(Str, Str)], withdrawn: Str = "", number: Int = 1) -> Text {
   lines = entries.map(((name, club)) => "\{\"name\": \"{name}\", \"club\": \"{club}\"}")
   matches = lines.chunks(2).map(pair => "\{\"first\": {pair[0]}, \"second\": {pair[1]}}")
-  "\{\"number\": 1, \"withdrawn\": [{withdrawn}], \"matches\": [{matches.join(", ")}]}"
+  "\{\"number\": {number}, \"withdrawn\": [{withdrawn}], \"matches\": [{matches.join(", ")}]}"
 }
 
 test "clubmates in an edited draw are clubmates however their club is spelled" with scenarios {
@@ -128,6 +135,15 @@ test "clubmates in an edited draw are clubmates however their club is spelled" w
     revised = run_command("withdraw d.json Di").stdout
     expect revised.contains("Bo (North)")
     expect revised.ends_with("\nNo clubmates meet in the first round.\n")
+  })
+}
+
+const retyped_shown: Str = embed "../test/published/retyped-clubs.out"
+
+test "an edited draw is printed with the clubs that a list would give" with scenarios {
+  entries = [("Al", "North"), ("Cy", " "), ("Bo", "north"), ("Di", "West")]
+  with_draw(edited_draw(entries, number: 4), () => {
+    expect run_command("show d.json") == CommandResult { stdout: retyped_shown }
   })
 }
 

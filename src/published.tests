@@ -5,7 +5,7 @@ import random
 import sha256
 import server/scenarios { CommandResult, read_file, run_command, write_file }
 import ./draw
-import ./harness { with_list }
+import ./harness { refused_withdrawal, with_draw, with_list }
 import ./model
 import ./players
 import ./report
@@ -134,6 +134,34 @@ const six_by_largest: Str = embed "../test/published/six-largest-number.out"
 
 test "the largest number is used whole" with scenarios {
   expect printout_for(model.six, Int.max_value()) == six_by_largest
+}
+
+const eight_revised: Str = embed "../test/published/eight-without-al.out"
+
+test "when the top seed withdraws, the new second seed takes their match" with scenarios {
+  eight = `{"number": 4, "withdrawn": [], "matches": [`
+    + `{"first": {"name": "Al", "seed": 1}, "second": {"name": "Ed"}},`
+    + `{"first": {"name": "Di", "seed": 4}, "second": {"name": "Fay"}},`
+    + `{"first": {"name": "Cy", "seed": 3}, "second": {"name": "Gus"}},`
+    + `{"first": {"name": "Bo", "seed": 2}, "second": {"name": "Hal"}}]}`
+  with_draw(eight, () => {
+    expect run_command("withdraw d.json Al") == CommandResult { stdout: eight_revised }
+  })
+}
+
+const export_drawn: Str = embed "../test/published/export.out"
+const export_revised: Str = embed "../test/published/export-without-al.out"
+
+test "a spreadsheet's export is drawn by a negative number, and halved to a final" with scenarios {
+  list = "\u{feff}Seed;Phone;Name;Club\r\n;555;Cy (Jr);west\r\n;;;\r\n"
+    + "2;;Bo;West\r\n1;;Ames, Al;East\r\n"
+  with_list(list, () => {
+    expect run_command("make list.csv --number=-5 --save d.json")
+      == CommandResult { stdout: export_drawn }
+    expect run_command("withdraw d.json 'ames, al'") == CommandResult { stdout: export_revised }
+    expect run_command("withdraw d.json Bo")
+      == refused_withdrawal("Bo", "only two players are left, so the other wins without playing")
+  })
 }
 
 // Keys put the entrants in order and say who are clubmates, so a new key for any character would

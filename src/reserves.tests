@@ -19,6 +19,12 @@ const five = `{"number": 5, "apart": true, "withdrawn": [], "matches": [`
   + ` "second": {"name": "Eli Fox", "club": "South"}},`
   + `{"first": {"name": "Bo Park", "club": "South", "seed": 2}}]}`
 
+const four = `{"number": 4, "withdrawn": [], "matches": [`
+  + `{"first": {"name": "Al", "club": "North", "seed": 1},`
+  + ` "second": {"name": "Cy", "club": "East"}},`
+  + `{"first": {"name": "Bo", "club": "South", "seed": 2},`
+  + ` "second": {"name": "Di", "club": "West"}}]}`
+
 const two = `{"number": 9, "withdrawn": [], "matches": [`
   + `{"first": {"name": "Dee Roy", "club": "North"},`
   + ` "second": {"name": "Eli Fox", "club": "South"}}]}`
@@ -27,6 +33,7 @@ const cup_with_gus: Str = embed "../test/published/reserve-cup-gus.out"
 const cup_with_hal: Str = embed "../test/published/reserve-cup-hal.out"
 const cup_without_hal: Str = embed "../test/published/reserve-cup-without-hal.out"
 const five_with_ida: Str = embed "../test/published/reserve-five-ida.out"
+const four_with_gus: Str = embed "../test/published/reserve-four-gus.out"
 const two_with_jo: Str = embed "../test/published/reserve-two-jo.out"
 
 const gus_for_dee = "withdraw d.json 'Dee Roy' --reserve 'Gus Ray' --club West"
@@ -76,6 +83,12 @@ test "a reserve is parted from a clubmate, and those who are affected are listed
     printout = withdraw("'Dee Roy' --reserve 'Gus Ray' --club South").stdout
     expect printout.cut_text("\n\nDraw number").0 == announcement
     expect printout.ends_with("\nNo clubmates meet in the first round.\n")
+  })
+}
+
+test "a reserve who would play a seed from their club goes to another match" with scenarios {
+  with_draw(four, () => {
+    expect withdraw("Cy --reserve Gus --club north") == CommandResult { stdout: four_with_gus }
   })
 }
 
