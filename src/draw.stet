@@ -91,7 +91,7 @@ pub fn WithdrawalError.message(self) -> Text {
   match self {
     :not_entered([]) => "nobody in the draw has that name"
     :not_entered(similar) =>
-      "nobody in the draw has that name. Did you mean {players.quoted(similar, " or ")}?"
+      "nobody in the draw has that name. Did you mean {players.quoted_list(similar, " or ")}?"
     :already_withdrawn => "they have already withdrawn"
     :last_two => "only two players are left, so the other wins without playing"
     :reserve_for_seed => "a reserve can't take a seed's place"

@@ -9,6 +9,7 @@ import ./entrants
 import ./players { Player }
 import ./report
 import ./saved
+import ./warnings
 
 // A file is only ever replaced whole, while other runs wait, and is never removed.
 claim never uses files except [io.read, io.update]
@@ -75,7 +76,7 @@ fn make(list: cli.File, options: Make) -> Outcome {
   }
 
   if options.save is some(target) { save_new(target, drawn) }
-  shown(drawn, report.list_warnings(listing.wrapped_rows))
+  shown(drawn, warnings.about_list(listing.wrapped_rows))
 }
 
 // Saving the very same draw again is harmless, so a command can be repeated.
@@ -104,7 +105,7 @@ fn withdraw(file: cli.File, name: Str, options: Withdraw) -> Outcome {
     outcome = revised
     saved.encode(revised.drawn)
   }) catch draw.WithdrawalError(reason) {
-    fail Refusal { message: "can't withdraw \"{name}\": {reason.message()}" }
+    fail Refusal { message: "can't withdraw {players.quoted(name)}: {reason.message()}" }
   }
 
   outcome else panic("the file was revised")
@@ -129,7 +130,7 @@ fn revise(before: Draw, leaver: Player, options: Withdraw) -> Outcome {
   reserve = after.player_named(entrant.name)  // This has the draw's spelling of their club.
   Outcome {
     printout: report.of_withdrawal(leaver, before, after, reserve),
-    input_warnings: report.reserve_warnings(reserve, after),
+    input_warnings: warnings.about_reserve(reserve, after),
     drawn: after,
   }
 }
@@ -149,12 +150,12 @@ fn run(command: Command) -> Outcome {
 }
 
 fn warn(outcome: Outcome) {
-  claim every warning in outcome.input_warnings + report.warnings(outcome.drawn) {
+  claim every warning in outcome.input_warnings + warnings.about_bracket(outcome.drawn) {
     any io.print_error(line) returned _ { line.ends_with(warning) }
   }
 
-  warnings = outcome.input_warnings + report.warnings(outcome.drawn)
-  for warning in warnings { io.print_error("draw: warning: {warning}") }
+  lines = outcome.input_warnings + warnings.about_bracket(outcome.drawn)
+  for warning in lines { io.print_error("draw: warning: {warning}") }
 }
 
 fn report_error(exit_code: u8, message: Str) -> u8 {

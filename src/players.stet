@@ -75,8 +75,14 @@ expect key("Zoe Lee") != key("Zoë Lee")
 // There's nothing in the text but spaces and invisible characters.
 pub fn is_blank(text: Str) -> Bool { key(text).is_empty() }
 
-pub fn quoted(spellings: [Name], separator: Str) -> Text {
+pub fn quoted(spelling: Str) -> Text {
+  claim result.contains(spelling)
+
+  "\"{spelling}\""
+}
+
+pub fn quoted_list(spellings: [Name], separator: Str) -> Text {
   claim every spelling in spellings { result.contains(spelling) }
 
-  spellings.map(spelling => "\"{spelling}\"").join(separator)
+  spellings.map(spelling => quoted(spelling)).join(separator)
 }

@@ -2,10 +2,8 @@
 import unicode
 import ./bracket { Match }
 import ./draw { Draw }
-import ./entrants { Lines }
-import ./look_alikes
 import ./meetings
-import ./players { Name, Player }
+import ./players { Player }
 
 const round_width = 6
 
@@ -30,97 +28,6 @@ pub fn of_withdrawal(leaver: Player, before: Draw, after: Draw, reserve: Player?
   }
 
   [text, changes(before.matches, after.matches, reserve), of_draw(after)].join("\n")
-}
-
-// Returns one line for all of a list's rows that run over several lines, if it has any.
-pub fn list_warnings(wrapped_rows: [Lines]) -> List<Text> {
-  if wrapped_rows.is_empty() { return [] }
-  lines = wrapped_rows.map(row => "{row.first}-{row.last}").join(", ")
-  ["quote marks join several lines into one row, so check that nobody is missing: lines {lines}"]
-}
-
-// Returns one line for all those who have withdrawn and look like the reserve, if there are any.
-pub fn reserve_warnings(reserve: Player, after: Draw) -> List<Text> {
-  claim every gone in after.withdrawn { warns_if_alike(result, reserve.name, gone) }
-
-  alike = look_alikes.of(reserve.name, after.withdrawn)
-  if alike.is_empty() { return [] }
-  names = players.quoted(alike, ", ")
-  line = "the reserve \"{reserve.name}\" looks like someone who has withdrawn: {names}"
-  prove line.contains(reserve.name)
-  prove every gone in alike { line.contains(gone) }
-  [line]
-}
-
-// Returns a line for each thing in the bracket that may not be what the organizer meant.
-pub fn warnings(drawn: Draw) -> List<Text> {
-  claim every a in bracket.everyone_in(drawn.matches) {
-    every b in bracket.everyone_in(drawn.matches) {
-      warns_if_alike(result, a.name, b.name)
-        and if a.club is some(one) and b.club is some(other) { warns_if_alike(result, one, other) }
-    }
-  }
-
-  claim every player in bracket.everyone_in(drawn.matches) {
-    if player.club is some(club) and look_alikes.is_like_no_club(club) { mentions(result, club) }
-  }
-
-  claim every player in bracket.everyone_in(drawn.matches) {
-    if look_alikes.is_like_bye(player.name) { mentions(result, player.name) }
-  }
-
-  everyone = bracket.players_in(drawn.matches)
-  clubs = everyone.filter_map(player => player.club)
-  names = everyone.map(player => player.name)
-  warnings_of("clubs", clubs)
-    + warnings_of("names", names)
-    + no_club_warnings(clubs)
-    + bye_warnings(names)
-}
-
-spec fn mentions(lines: [Text], spelling: Str) -> Bool {
-  any line in lines { line.contains(spelling) }
-}
-
-fn no_club_warnings(clubs: [Name]) -> List<Text> {
-  claim every club in clubs {
-    if look_alikes.is_like_no_club(club) { mentions(result, club) }
-  }
-
-  in_order = Set.of(clubs).keys().sorted()
-  prove every club in clubs { in_order.has(club) }
-  found = in_order.filter(club => look_alikes.is_like_no_club(club))
-  quote_each(found, "counts as a club, so leave the cell blank for no club")
-}
-
-fn bye_warnings(names: [Name]) -> List<Text> {
-  claim every name in names {
-    if look_alikes.is_like_bye(name) { mentions(result, name) }
-  }
-
-  found = names.filter(name => look_alikes.is_like_bye(name)).sorted()
-  quote_each(found, "counts as a player, and the draw adds its own byes")
-}
-
-fn quote_each(spellings: [Name], remark: Str) -> List<Text> {
-  claim every spelling in spellings { mentions(result, spelling) }
-
-  spellings.map(spelling => "\"{spelling}\" {remark}")
-}
-
-spec fn warns_if_alike(lines: [Text], a: Str, b: Str) -> Bool {
-  if look_alikes.are_alike(a, b) {
-    any line in lines { line.contains(a) and line.contains(b) }
-  }
-}
-
-fn warnings_of(kind: Str, spellings: [Name]) -> List<Text> {
-  claim every a in spellings {
-    every b in spellings { warns_if_alike(result, a, b) }
-  }
-
-  look_alikes.groups(spellings)
-    .map(group => "these {kind} look alike, but count as different: {players.quoted(group, ", ")}")
 }
 
 // Lists everyone but the reserve whose match or opponent has changed.
@@ -316,7 +223,7 @@ fn label(player: Player) -> Text {
 
   // The quotes keep a name from passing for a bye, a seed or a club.
   name = if player.name.has('(') or player.name.has('[') {
-    "\"{player.name}\""
+    players.quoted(player.name)
   } else {
     "{player.name}"
   }
