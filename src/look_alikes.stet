@@ -65,13 +65,31 @@ fn outline(spelling: Str) -> Text {
 fn without_accents(spelling: Str) -> Text {
   var kept = "", base: Char = ' '
   for c in unicode.nfd(spelling).chars {
-    is_mark = unicode.category(c) is :nonspacing_mark | :spacing_mark | :enclosing_mark
-    if is_always_accent(c) or (is_mark and takes_accents(base)) { continue }
-    if not is_mark and not unicode.is_default_ignorable(c) { base = c }
+    category = unicode.category(c)
+    if is_accent(c, category, base) { continue }
+    if not is_mark(category) and not unicode.is_default_ignorable(c) { base = c }
     kept.push_char(c)
   }
 
   kept
+}
+
+// `base` is the character that a mark here would be on. For the first three cases, it needn't be a
+// letter: an accent may be on a digit or on nothing, and NFD parts ≠ into = and a stroke.
+fn is_accent(c: Char, category: unicode.Category, base: Char) -> Bool {
+  match c {
+    // The usual marks of Latin, Greek, Cyrillic, Hebrew and Arabic lie among their letters.
+    '\u{300}'..='\u{6ff}' if category == :nonspacing_mark => true
+    // Unicode keeps these blocks for marks that belong to no one script.
+    '\u{1ab0}'..='\u{1aff}' | '\u{1dc0}'..='\u{1dff}' => true
+    '\u{20d0}'..='\u{20ff}' | '\u{fe20}'..='\u{fe2f}' => true
+    // Any other mark goes by the letter that it's on.
+    else => is_mark(category) and takes_accents(base)
+  }
+}
+
+fn is_mark(category: unicode.Category) -> Bool {
+  category is :nonspacing_mark | :spacing_mark | :enclosing_mark
 }
 
 // In other scripts, marks such as the vowel signs of Hindi and Thai do the work of letters.
@@ -86,17 +104,6 @@ fn is_ignored(c: Char) -> Bool {
 
 // Unicode counts these as letters, as in OʼBrien and Hawaiʻi.
 fn is_apostrophe(c: Char) -> Bool { c is '\u{2b9}'..='\u{2bf}' }
-
-// These are accents whatever they're on, as is the stroke that NFD parts from ≠.
-fn is_always_accent(c: Char) -> Bool {
-  match c {
-    // Latin, Greek, Cyrillic, Hebrew and Arabic
-    '\u{300}'..='\u{6ff}' => unicode.category(c) == :nonspacing_mark
-    '\u{1ab0}'..='\u{1aff}' | '\u{1dc0}'..='\u{1dff}' => true
-    '\u{20d0}'..='\u{20ff}' | '\u{fe20}'..='\u{fe2f}' => true
-    else => false
-  }
-}
 
 // NFD parts İ from its dot, but leaves a stroke in its letter.
 table plain_letter(c: Char) -> Char {

@@ -232,3 +232,9 @@ test "the marks of other scripts are part of the spelling, even after a Latin le
   (marked, plain) = each(("को", "क"), ("กิ", "ก"), ("が", "か"))
   expect outline("a{marked}") != outline("a{plain}")
 }
+
+test "the usual accents are ignored even if they aren't on a letter of the five scripts" {
+  mark = each("\u{301}", "\u{338}", "\u{64e}", "\u{1ab0}", "\u{1dc0}", "\u{20e3}", "\u{fe20}")
+  base = each("", "7", "=", "क")
+  expect outline("{base}{mark}x") == outline("{base}x")
+}
