@@ -28,10 +28,10 @@ pub fn Match.players(self) -> List<Player> {
   if @second is some(second) { [@first, second] } else { [@first] }
 }
 
-pub fn Match.replacing(self, leaver: Player, reserve: Player) -> Match {
+pub fn Match.with_reserve(self, leaver: Player, reserve: Player) -> Match {
   Match {
-    first: @first.replacing(leaver, reserve),
-    second: @second.map(second => second.replacing(leaver, reserve)),
+    first: @first.with_reserve(leaver, reserve),
+    second: @second.map(second => second.with_reserve(leaver, reserve)),
   }
 }
 

@@ -108,11 +108,13 @@ pub fn Draw.player_named(self, name: Str) -> Player {
     bracket.everyone_in(@matches).has(result) and players.key(result.name) == players.key(name)
   }
 
-  key = players.key(name)
-  if @withdrawn.any(gone => players.key(gone) == key) { fail WithdrawalError.already_withdrawn }
   everyone = bracket.players_in(@matches)
-  everyone.first_where(player => players.key(player.name) == key)
-    else fail WithdrawalError.not_entered(look_alikes.of(name, everyone.map(player => player.name)))
+  match names.holder_of(name, everyone, @withdrawn) {
+    :playing(player) => player
+    :withdrawn => fail WithdrawalError.already_withdrawn
+    :nobody =>
+      fail WithdrawalError.not_entered(look_alikes.of(name, everyone.map(player => player.name)))
+  }
 }
 
 pub fn Draw.without(self, leaver: Player) -> Draw uses nothing {
@@ -148,8 +150,8 @@ pub fn Draw.without(self, leaver: Player) -> Draw uses nothing {
   var lots = @next_lots()
   proof rules.spread_by_match(@matches)
   proof names.player_is_there_once(leaver, bracket.everyone_in(@matches))
-  var matches = revising.without(leaver, @matches, edit lots)
-  withdrawn = @withdrawn + [leaver.name]
+  matches = revising.without(leaver, @matches, edit lots)
+  spec withdrawn = @withdrawn + [leaver.name]
   prove every still: List<Match> {
     if rules.is_valid(still, withdrawn) and revising.moves_nobody(still, leaver, @matches) {
       revising.moves_nobody(matches, leaver, @matches) and rules.clashes_are_forced(matches)
@@ -159,11 +161,8 @@ pub fn Draw.without(self, leaver: Player) -> Draw uses nothing {
     revising.still_brackets_clash_alike(matches, still, leaver, @matches)
   }
 
-  clubs.separate(edit matches, edit lots)
   proof names.withdrawal_keeps_them_clear(leaver, bracket.everyone_in(@matches), @withdrawn)
-  proof names.order_is_ignored(bracket.everyone_in(matches), remaining, withdrawn)
-  insist_on_rules(matches, remaining, withdrawn)
-  Draw { number: @number, is_apart: @is_apart, withdrawn, matches }
+  @finish_withdrawal(leaver, matches, remaining, edit lots)
 }
 
 // Gives the leaver's line to a reserve. Nobody moves, unless clubmates would then meet who could be
@@ -207,28 +206,49 @@ pub fn Draw.with_reserve(self, leaver: Player, entrant: Player) -> Draw uses not
   claim if succeeds { clubs.has_same_shape(result.matches, @matches) }
 
   if leaver.seed is not none { fail WithdrawalError.reserve_for_seed }
-  key = players.key(entrant.name)
   everyone = bracket.players_in(@matches)
-  if everyone.any(player => players.key(player.name) == key) {
-    fail WithdrawalError.reserve_is_playing
+  match names.holder_of(entrant.name, everyone, @withdrawn) {
+    :playing(_) => fail WithdrawalError.reserve_is_playing
+    :withdrawn => fail WithdrawalError.reserve_has_withdrawn
+    :nobody => {}
   }
 
-  if @withdrawn.any(gone => players.key(gone) == key) { fail WithdrawalError.reserve_has_withdrawn }
-
   reserve = names.spelled_as_in(everyone, entrant)
-  var matches = @matches.map(pair => pair.replacing(leaver, reserve))
-  field = everyone.map(player => player.replacing(leaver, reserve))
+  matches = @matches.map(pair => pair.with_reserve(leaver, reserve))
+  field = everyone.map(player => player.with_reserve(leaver, reserve))
   prove field == players.with_reserve(leaver, reserve, everyone)
   proof bracket.reserve_joins_field(matches, leaver, reserve, @matches)
   proof rules.spread_by_match(@matches)
   proof rules.reserve_keeps_layout(matches, leaver, reserve, @matches)
   proof seeding.only_seeds_matter(field, everyone)
+  proof names.reserve_keeps_them_clear(leaver, reserve, everyone, @withdrawn)
   var lots = @next_lots()
+  revised = @finish_withdrawal(leaver, matches, field, edit lots)
+  proof names.name_is_there_once(reserve, bracket.everyone_in(revised.matches))
+  revised
+}
+
+// Makes the next draw from a bracket that holds the new field, by parting its clubmates and
+// recording the leaver.
+fn Draw.finish_withdrawal(
+  self,
+  leaver: Player,
+  take matches: List<Match>,
+  field: [Player],
+  edit lots: random.Rng,
+) -> Draw {
+  proved require clubs.is_ready(matches) and is_permutation(bracket.everyone_in(matches), field)
+  proved require names.are_clear(field, @withdrawn + [leaver.name])
+  claim result.number == @number
+    and result.is_apart == @is_apart
+    and result.withdrawn == @withdrawn + [leaver.name]
+  claim is_permutation(bracket.everyone_in(result.matches), field)
+  claim clubs.has_same_shape(result.matches, old matches)
+  claim if rules.clashes_are_forced(old matches) { result.matches == old matches }
+
   clubs.separate(edit matches, edit lots)
   withdrawn = @withdrawn + [leaver.name]
-  proof names.reserve_keeps_them_clear(leaver, reserve, everyone, @withdrawn)
   proof names.order_is_ignored(bracket.everyone_in(matches), field, withdrawn)
-  proof names.name_is_there_once(reserve, bracket.everyone_in(matches))
   insist_on_rules(matches, field, withdrawn)
   Draw { number: @number, is_apart: @is_apart, withdrawn, matches }
 }

@@ -6,6 +6,7 @@ import system
 import ./apart
 import ./draw { Draw }
 import ./entrants
+import ./names
 import ./players { Player }
 import ./report
 import ./saved
@@ -101,7 +102,14 @@ fn withdraw(file: cli.File, name: Str, options: Withdraw) -> Outcome {
   io.update(file.path(), existing => {
     before = load(file, existing else fail io.error(file.path(), :missing))
     leaver = before.player_named(name)
-    revised = revise(before, leaver, options)
+
+    // The reserve is read only now, so that a wrong name for the leaver is reported first.
+    revised = if options.reserve is some(reserve) {
+      withdraw_for_reserve(before, leaver, read_reserve(reserve, options.club else ""))
+    } else {
+      withdraw_alone(before, leaver)
+    }
+
     outcome = revised
     saved.encode(revised.drawn)
   }) catch draw.WithdrawalError(reason) {
@@ -111,20 +119,13 @@ fn withdraw(file: cli.File, name: Str, options: Withdraw) -> Outcome {
   outcome else panic("the file was revised")
 }
 
-fn revise(before: Draw, leaver: Player, options: Withdraw) -> Outcome {
-  name = options.reserve else {
-    after = before.without(leaver)
-    return Outcome { printout: report.of_withdrawal(leaver, before, after), drawn: after }
-  }
+fn withdraw_alone(before: Draw, leaver: Player) -> Outcome {
+  after = before.without(leaver)
+  Outcome { printout: report.of_withdrawal(leaver, before, after), drawn: after }
+}
 
-  // An argument that isn't UTF-8 arrives with escapes in it, which mustn't pass for a name.
-  club = options.club else ""
-  entrant = entrants.read_unseeded(
-    system.raw_name_bytes(name),
-    system.raw_name_bytes(club),
-  ) catch e {
-    fail Refusal { message: "the reserve's {e.message}" }
-  }
+fn withdraw_for_reserve(before: Draw, leaver: Player, entrant: Player) -> Outcome {
+  proved require entrant.seed is none and names.has_no_blank(entrant)
 
   after = before.with_reserve(leaver, entrant)
   reserve = after.player_named(entrant.name)  // This has the draw's spelling of their club.
@@ -132,6 +133,15 @@ fn revise(before: Draw, leaver: Player, options: Withdraw) -> Outcome {
     printout: report.of_withdrawal(leaver, before, after, reserve),
     input_warnings: warnings.about_reserve(reserve, after),
     drawn: after,
+  }
+}
+
+fn read_reserve(name: Str, club: Str) -> Player {
+  claim if succeeds { result.seed is none and names.has_no_blank(result) }
+
+  // An argument that isn't UTF-8 arrives with escapes in it, which mustn't pass for a name.
+  entrants.read_unseeded(system.raw_name_bytes(name), system.raw_name_bytes(club)) catch e {
+    fail Refusal { message: "the reserve's {e.message}" }
   }
 }
 

@@ -44,6 +44,25 @@ pub spec fn is_taken(name: Str, field: [Player], withdrawn: [Name]) -> Bool {
     or any gone in withdrawn { players.key(gone) == players.key(name) }
 }
 
+// Who has a name.
+pub type Holder = playing(Player) | withdrawn | nobody
+
+pub fn holder_of(name: Str, field: [Player], withdrawn: [Name]) -> Holder {
+  claim (result is :nobody) == not is_taken(name, field, withdrawn)
+  claim (result is :playing(_))
+    == field.any(player => players.key(player.name) == players.key(name))
+  claim if result is :playing(player) {
+    field.has(player) and players.key(player.name) == players.key(name)
+  }
+
+  key = players.key(name)
+  if field.first_where(player => players.key(player.name) == key) is some(found) {
+    return :playing(found)
+  }
+
+  if withdrawn.any(gone => players.key(gone) == key) { :withdrawn } else { :nobody }
+}
+
 pub fn check_distinct(field: [Player], withdrawn: [Name]) -> Bool {
   claim result == are_distinct(field, withdrawn)
 

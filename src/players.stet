@@ -40,7 +40,7 @@ pub spec fn with_reserve(leaver: Player, reserve: Player, field: [Player]) -> [P
 }
 
 // Returns whoever is on this player's line once a reserve has come in.
-pub fn Player.replacing(self, leaver: Player, reserve: Player) -> Player {
+pub fn Player.with_reserve(self, leaver: Player, reserve: Player) -> Player {
   if self == leaver { reserve } else { self }
 }
 
