@@ -2,13 +2,13 @@
 import csv
 import ./names
 import ./players { Name, Player, Seed }
+import ./rows { Lines, Reader }
 import ./rules
 import ./seeding
 
 pub type ListError =
   | not_utf8
   | missing_column(Text)
-  | rows_in_quotes(line: Int)
   | bad_name(line: Int)
   | bad_club(line: Int)
   | bad_seed(line: Int)
@@ -22,7 +22,6 @@ pub fn ListError.message(self) -> Text {
     :not_utf8 => "the list isn't UTF-8 text"
     :missing_column(column) =>
       "the first line must name a column \"{column}\", as in name,club,seed"
-    :rows_in_quotes(line) => "line {line}: a quote mark isn't closed until a later row"
     :bad_name(line) => "line {line}: the name is blank or has a control character"
     :bad_club(line) => "line {line}: the club has a control character"
     :bad_seed(line) => "line {line}: a seed must be blank, or a whole number from 1 up"
@@ -38,18 +37,14 @@ pub data Listing {
   wrapped_rows: List<Lines>,  // the rows that run over several lines, and so might hide an entrant
 }
 
-pub data Lines { first: Int, last: Int }
-
 pub fn read(file: [u8]) -> Listing {
   claim if succeeds { rules.can_be_drawn(result.entrants) }
 
   text = file.utf8() else fail ListError.not_utf8
-  separator = separator_of(text)
-  var rows = csv.reader(text, separator), wrapped_rows = List<Lines>()
-  columns = read_header(edit rows, separator, edit wrapped_rows)
+  var (reader, columns) = open(text)
 
   var entrants = List<Player>(), name_lines = Map<Text, Int>(), seed_lines = Map<Int, Int>()
-  while next_filled_row(edit rows, separator, edit wrapped_rows) {
+  while reader.next() {
     invariant names.are_distinct(entrants, []) and names.none_is_blank(entrants, [])
     invariant every entrant in entrants { name_lines.has(players.key(entrant.name)) }
     invariant seeding.seed_count(entrants) == seed_lines.size
@@ -57,13 +52,14 @@ pub fn read(file: [u8]) -> Listing {
       seeding.holder_count(entrants, seed) == Int(seed_lines.has(seed))
     }
 
-    player = read_player(rows.row, columns, rows.line)
+    line = reader.line()
+    player = read_player(reader.cells(), columns, line)
     name_key = players.key(player.name)
-    if name_lines.get(name_key) is some(first) { fail ListError.repeated_name(rows.line, first) }
-    name_lines[name_key] = rows.line
+    if name_lines.get(name_key) is some(first) { fail ListError.repeated_name(line, first) }
+    name_lines[name_key] = line
     if player.seed is some(seed) {
-      if seed_lines.get(seed) is some(first) { fail ListError.repeated_seed(rows.line, first) }
-      seed_lines[seed] = rows.line
+      if seed_lines.get(seed) is some(first) { fail ListError.repeated_seed(line, first) }
+      seed_lines[seed] = line
     }
 
     entrants.push(player)
@@ -74,38 +70,34 @@ pub fn read(file: [u8]) -> Listing {
   }
 
   if entrants.size < 2 { fail ListError.too_few }
-  Listing { entrants: names.standardized(entrants), wrapped_rows }
+  Listing { entrants: names.standardized(entrants), wrapped_rows: reader.wrapped_rows }
 }
 
 // Where the three columns are, and how many there are in all.
 data Columns { name: Int, club: Int, seed: Int, count: Int }
 
-// Blank rows can mislead a guess, so that only serves to say what's wrong with a bad header.
-fn separator_of(text: Str) -> csv.Separator {
+// Returns a reader that has just read the headings, with the first separator that finds them.
+fn open(text: Str) -> (Reader, Columns) {
   candidates: [csv.Separator; 4] = [',', ';', '\t', '|']
   for separator in candidates {
-    var rows = csv.reader(text, separator), wrapped_rows = List<Lines>()
-    _ = read_header(edit rows, separator, edit wrapped_rows) catch _ { continue }
-    return separator
+    var reader = Reader(text, separator)
+    columns = read_header(edit reader) catch _ { continue }
+    return (reader, columns)
   }
 
-  csv.guess_separator(text)
+  // Blank rows can mislead a guess, so that only serves to say what's wrong with a bad header.
+  var reader = Reader(text, csv.guess_separator(text))
+  columns = read_header(edit reader)
+  (reader, columns)
 }
 
-fn read_header(
-  edit rows: csv.Reader,
-  separator: csv.Separator,
-  edit wrapped_rows: List<Lines>,
-) -> Columns {
-  if not next_filled_row(edit rows, separator, edit wrapped_rows) {
-    fail ListError.missing_column("name")
-  }
-
-  headings = rows.row.map(heading => players.key(heading))
+fn read_header(edit reader: Reader) -> Columns {
+  if not reader.next() { fail ListError.missing_column("name") }
+  headings = reader.cells().map(heading => players.key(heading))
   Columns {
-    name: find_column(headings, "name", rows.line),
-    club: find_column(headings, "club", rows.line),
-    seed: find_column(headings, "seed", rows.line),
+    name: find_column(headings, "name", reader.line()),
+    club: find_column(headings, "club", reader.line()),
+    seed: find_column(headings, "seed", reader.line()),
     count: headings.size,
   }
 }
@@ -116,46 +108,6 @@ fn find_column(headings: [Text], column: Str, line: Size) -> Int {
   }
 
   headings.find_where(heading => heading == column) else fail ListError.missing_column(column)
-}
-
-// Skips the rows that look blank, however many cells they have. Returns false at the end. Every row
-// is read here, so this is where those of several lines are refused or recorded.
-fn next_filled_row(
-  edit rows: csv.Reader,
-  separator: csv.Separator,
-  edit wrapped_rows: List<Lines>,
-) -> Bool {
-  while rows.next() {
-    line_breaks = rows.row.sum(cell => cell.count("\n"))
-    if line_breaks > 0 {
-      if is_several_rows(rows.row, separator) { fail ListError.rows_in_quotes(rows.line) }
-      wrapped_rows.push(Lines { first: rows.line, last: rows.line + line_breaks })
-    }
-
-    if not rows.row.all(cell => players.is_blank(cell)) { return true }
-  }
-
-  false
-}
-
-// CSV takes all that's between two stray quotes, such as ditto marks, for one cell. Unlike a cell
-// that's just wrapped, it has several lines that would each be a whole row without the quotes.
-fn is_several_rows(row: [Text], separator: csv.Separator) -> Bool {
-  mark = "{Char(separator)}"
-  if has_whole_rows(row.join(mark), mark, row.size) { return true }
-
-  // The other cells' quotes may be meant, as in "Ames, Al", so each cell is also tried by itself.
-  for column, cell in row {
-    if not cell.has('\n') { continue }
-    unquoted = mark.repeat(column) + cell + mark.repeat(row.size - 1 - column)
-    if has_whole_rows(unquoted, mark, row.size) { return true }
-  }
-
-  false
-}
-
-fn has_whole_rows(unquoted: Str, mark: Str, cell_count: Int) -> Bool {
-  unquoted.lines().count(line => line.count(mark) == cell_count - 1) > 1
 }
 
 fn read_player(row: [Text], columns: Columns, line: Size) -> Player {

@@ -66,9 +66,9 @@ test "a damaged list is read or refused, without a panic" (position: u16, byte: 
 
 test "ditto marks don't swallow the entrant between them" {
   rows = each("Bo,\",,\nCy,\",,", "Bo,East,,\"\nCy,West,,\"", "\"Bell, Bo\",,,\"\nCy,,,\"")
-  expect read(
-    "name,club,seed,fee\nAl,North,,paid\n{rows}\nDi,South,,\n"
-  ) fails ListError.rows_in_quotes(3)
+  expect read("name,club,seed,fee\nAl,North,,paid\n{rows}\nDi,South,,\n") fails rows.RowsInQuotes {
+    line: 3,
+  }
 }
 
 test "ditto marks in several columns don't swallow an entrant" {
@@ -79,7 +79,7 @@ test "ditto marks in several columns don't swallow an entrant" {
     Cy,",,",Sat,"
     Di,West,,due,Sun,Rye
     """
-  expect read(list) fails ListError.rows_in_quotes(3)
+  expect read(list) fails rows.RowsInQuotes { line: 3 }
 }
 
 test "wherever two quote marks stray into a list, it's refused or has every entrant" {

@@ -9,6 +9,7 @@ import ./entrants
 import ./names
 import ./players { Player }
 import ./report
+import ./rows
 import ./saved
 import ./warnings
 
@@ -61,6 +62,7 @@ fn make(list: cli.File, options: Make) -> Outcome {
   listing = entrants.read(file) catch e {
     reason = match e {
       entrants.ListError(mistake) => mistake.message()
+      rows.RowsInQuotes(mistake) => mistake.message()
       csv.ParseError(mistake) => "line {mistake.line}: {mistake.kind.message()}"
     }
 

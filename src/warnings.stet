@@ -1,9 +1,9 @@
 // The warnings, each of which is a line about something that the organizer may not have meant.
 import ./bracket
 import ./draw { Draw }
-import ./entrants { Lines }
 import ./look_alikes
 import ./players { Name, Player, quoted, quoted_list }
+import ./rows { Lines }
 
 // Returns one line for all of a list's rows that run over several lines, if it has any.
 pub fn about_list(wrapped_rows: [Lines]) -> List<Text> {
