@@ -21,15 +21,15 @@ type Search {
   field: List<Player>,
   club_of: List<Int?>,  // for each of the field, as an index into `members`
   pairs: List<Pair>,
-  groups: List<Int>,     // the last seed of the group that each match is kept for
+  tiers: List<Int>,      // the last seed of the tier that each match is kept for
   members: List<Tally>,  // for each club
   byes: Tally,
 }
   claim @pairs.size <= 512 and @pairs.size.is_power_of_two()
   claim numbers_clubs(@club_of, @field, @members.size)
   claim every pair in @pairs { is_from(pair, @field.size) }
-  claim @groups.size == @pairs.size
-    and every at, group in @groups { group == limits.group_at(at, @pairs.size) }
+  claim @tiers.size == @pairs.size
+    and every at, tier in @tiers { tier == limits.tier_at(at, @pairs.size) }
   claim every club, tally in @members { counts_members(tally, club, @pairs, @club_of) }
   claim @byes.counts() == @pairs.map(pair => Int(pair.second is none))
 
@@ -147,9 +147,9 @@ fn Search.new(matches: [Match]) -> Search {
     Tally(pairs.map(pair => member_count(pair, club, club_of)))
   })
 
-  groups = List.filled_by(matches.size, at => group_kept_at(at, matches.size))
+  tiers = List.filled_by(matches.size, at => tier_kept_at(at, matches.size))
   byes = Tally(pairs.map(pair => bye_count(pair)))
-  Search { field, club_of, pairs, groups, members, byes }
+  Search { field, club_of, pairs, tiers, members, byes }
 }
 
 fn member_count(pair: Pair, club: Int, club_of: [Int?]) -> Count {
@@ -161,14 +161,14 @@ fn member_count(pair: Pair, club: Int, club_of: [Int?]) -> Count {
 
 fn bye_count(pair: Pair) -> Count { Int(pair.second is none) }
 
-fn group_kept_at(at: Int, match_count: Int) -> Int {
-  claim result == limits.group_at(at, match_count)
+fn tier_kept_at(at: Int, match_count: Int) -> Int {
+  claim result == limits.tier_at(at, match_count)
 
   if match_count <= 1 or at % 4 is 1 | 2 { return match_count }
-  group_kept_at(at / 2, match_count / 2)
+  tier_kept_at(at / 2, match_count / 2)
 }
 
-expect List.filled_by(8, at => group_kept_at(at, 8)) == [1, 8, 8, 4, 4, 8, 8, 2]
+expect List.filled_by(8, at => tier_kept_at(at, 8)) == [1, 8, 8, 4, 4, 8, 8, 2]
 
 // Makes each swap that betters the bracket within the limits, and returns whether there was one.
 fn Search.try_each(edit self, candidates: [Swap]) -> Bool {
@@ -311,7 +311,7 @@ fn Search.suits_seeds(self, at: Int, pair: Pair) -> Bool {
 
   if pair.second is some(second) and @field[second].rank() <= @pairs.size { return false }
   rank = @field[pair.first].rank()
-  rank > @pairs.size or @groups[at] / 2 < rank <= @groups[at]
+  rank > @pairs.size or @tiers[at] / 2 < rank <= @tiers[at]
 }
 
 // No section that the bye leaves may have fewer than its neighbor, and none that it joins more.

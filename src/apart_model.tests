@@ -55,14 +55,14 @@ fn traditional_seeds(match_count: Int) -> List<Int> {
 
 expect traditional_seeds(8) == [1, 8, 5, 4, 3, 6, 7, 2]
 
-// The groups are 1, 2, 3 to 4, 5 to 8 and so on.
-fn group_of(seed: Int) -> Int { (seed - 1).leading_zeros() }
+// The tiers are 1, 2, 3 to 4, 5 to 8 and so on.
+fn tier_of(seed: Int) -> Int { (seed - 1).leading_zeros() }
 
-fn seeds_head_their_groups(matches: [Match]) -> Bool {
+fn seeds_head_their_tiers(matches: [Match]) -> Bool {
   layout = traditional_seeds(matches.size)
   lineup(matches).all(((player, at)) => {
     seed = player.seed else return true
-    seed > matches.size or group_of(seed) == group_of(layout[at])
+    seed > matches.size or tier_of(seed) == tier_of(layout[at])
   })
 }
 
@@ -76,9 +76,9 @@ fn byes_are_even(matches: [Match]) -> Bool {
 
 pub fn keeps_limits(matches: [Match], ordinary: [Match]) -> Bool {
   byes_are_even(matches)
-    and seeds_head_their_groups(matches)
+    and seeds_head_their_tiers(matches)
     and names_with_byes(matches) == names_with_byes(ordinary)
-    and model.keeps_limits(matches, lineup(ordinary).map(((player, _)) => player))
+    and model.is_legal(matches, lineup(ordinary).map(((player, _)) => player))
     and model.clash_count(matches) == model.clash_count(ordinary)
 }
 

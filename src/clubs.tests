@@ -10,7 +10,7 @@ test "no legal bracket has fewer clashes, in any small field" {
       var lots = random.new(number)
       var matches = placing.place(entrants, edit lots)
       separate(edit matches, edit lots)
-      expect model.keeps_limits(matches, entrants)
+      expect model.is_legal(matches, entrants)
       expect model.clash_count(matches) == model.fewest_clashes(entrants, legal)
       expect model.clash_count(matches) == model.forced_clashes(entrants)
     }

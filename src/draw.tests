@@ -46,9 +46,9 @@ test "any withdrawal from a small field keeps the rules, and moves nobody if tha
       before = make(field, number)
       after = before.without(field[leaver_at])
       fewest = model.fewest_clashes(rest, legal)
-      expect model.keeps_limits(after.matches, rest) and model.clash_count(after.matches) == fewest
+      expect model.is_legal(after.matches, rest) and model.clash_count(after.matches) == fewest
       if undisturbed(before, rest, after.matches.size) is some(still)
-          and model.keeps_limits(still, rest)
+          and model.is_legal(still, rest)
           and model.clash_count(still) == fewest {
         expect moved_count(before, after) == 0
       }
@@ -73,10 +73,9 @@ test "as players leave, down to the last two, the rules hold and nobody moves wi
     revised = drawn.without(drawn.player_named(leaver.name))
     field = field_without(field, leaver)
     fewest = model.forced_clashes(field)
-    expect model.keeps_limits(revised.matches, field)
-      and model.clash_count(revised.matches) == fewest
+    expect model.is_legal(revised.matches, field) and model.clash_count(revised.matches) == fewest
     if undisturbed(drawn, field, revised.matches.size) is some(still)
-        and model.keeps_limits(still, field)
+        and model.is_legal(still, field)
         and model.clash_count(still) == fewest {
       expect moved_count(drawn, revised) == 0
     }
@@ -94,8 +93,8 @@ test "without clubs, a withdrawal moves at most a seed from each tier, and two o
     before = make(field, seed_count)
     tier_count = before.matches.size.trailing_zeros()
     for leaver in field {
-      limit = if leaver.seed is none { 1 } else { tier_count + 2 }
-      expect moved_count(before, before.without(leaver)) <= limit
+      max_moves = if leaver.seed is none { 1 } else { tier_count + 2 }
+      expect moved_count(before, before.without(leaver)) <= max_moves
     }
   }
 }
@@ -127,7 +126,7 @@ test "a withdrawal from an --apart draw moves those whom it would in an ordinary
 fn expect_reserve_placed(before: Draw, leaver: Player, field: [Player], fewest: Int) -> Draw {
   reserve = field.last() else panic("the reserve is the last to come")
   after = before.with_reserve(leaver, reserve)
-  expect model.keeps_limits(after.matches, field) and model.clash_count(after.matches) == fewest
+  expect model.is_legal(after.matches, field) and model.clash_count(after.matches) == fewest
   expect after.withdrawn == before.withdrawn + [leaver.name] and after.is_apart == before.is_apart
   still = model.with_line_taken(before.matches, leaver, reserve)
   if model.clash_count(still) == fewest {

@@ -18,7 +18,7 @@ pub spec fn has_bye(matches: [Match], player: Player) -> Bool {
   any pair in matches { pair.second is none and pair.first == player }
 }
 
-// The seeds are in their groups' matches, and the byes are evenly spread.
+// The seeds are in their tiers' matches, and the byes are evenly spread.
 pub spec fn is_traditional(matches: [Match]) -> Bool {
   (every at, pair in matches { suits_seeds(pair, at, matches.size) })
     and sections.are_even(bye_counts(matches))
@@ -26,17 +26,17 @@ pub spec fn is_traditional(matches: [Match]) -> Bool {
 
 pub spec fn bye_counts(matches: [Match]) -> [Int] { matches.map(pair => Int(pair.second is none)) }
 
-// A seed heads a match that's kept for their group, unless they're beyond the number of matches.
+// A seed heads a match that's kept for their tier, unless they're beyond the number of matches.
 pub spec fn suits_seeds(pair: Match, at: Int, match_count: Int) -> Bool {
-  group = group_at(at, match_count)
-  (pair.first.rank() > match_count or group / 2 < pair.first.rank() <= group)
+  tier = tier_at(at, match_count)
+  (pair.first.rank() > match_count or tier / 2 < pair.first.rank() <= tier)
     and if pair.second is some(second) { second.rank() > match_count }
 }
 
-// The last seed of the group that the traditional layout keeps a match for: 1 at the top, 2 at the
+// The last seed of the tier that the traditional layout keeps a match for: 1 at the top, 2 at the
 // bottom, 4 for seeds 3 and 4, and so on. Of every four matches, the middle two are kept for the
-// last group, and the others are laid out as in a bracket of half the size.
-pub spec fn group_at(at: Int, match_count: Int) -> Int {
+// last tier, and the others are laid out as in a bracket of half the size.
+pub spec fn tier_at(at: Int, match_count: Int) -> Int {
   if match_count <= 1 or at % 4 == 1 or at % 4 == 2 { return match_count }
-  group_at(at / 2, match_count / 2)
+  tier_at(at / 2, match_count / 2)
 }

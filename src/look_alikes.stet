@@ -7,13 +7,13 @@ pub spec fn are_alike(a: Str, b: Str) -> Bool {
   players.key(a) != players.key(b) and outline(a) == outline(b)
 }
 
-// Returns each group of look-alikes. The groups, and the spellings in each, are in code point
+// Returns each family of look-alikes. The families, and the spellings in each, are in code point
 // order. Spellings that match have to be written the same way, as they are in a draw.
-pub fn groups(spellings: [Name]) -> List<List<Name>> {
+pub fn families(spellings: [Name]) -> List<List<Name>> {
   claim every a in spellings {
     every b in spellings {
       if are_alike(a, b) {
-        any group in result { group.has(a) and group.has(b) }
+        any family in result { family.has(a) and family.has(b) }
       }
     }
   }
@@ -21,10 +21,13 @@ pub fn groups(spellings: [Name]) -> List<List<Name>> {
   in_order = Set.of(spellings).keys().sorted()
   by_outline = in_order.group_by(spelling => outline(spelling))
   prove every a in spellings { in_order.has(a) }
-  prove every a in in_order { by_outline.get(outline(a)) is some(group) and group.has(a) }
+  prove every a in in_order { by_outline.get(outline(a)) is some(family) and family.has(a) }
   all = by_outline.values()
-  prove every a in in_order { by_outline.get(outline(a)) is some(group) and all.has(group) }
-  all.filter(group => group.size > 1)
+  prove every a in in_order {
+    by_outline.get(outline(a)) is some(family) and all.has(family)
+  }
+
+  all.filter(family => family.size > 1)
 }
 
 // Returns the spellings that look like one which matches none of them, in code point order.

@@ -64,7 +64,7 @@ test "an iota subscript is an accent, for warnings and for suggestions" with sce
 }
 
 // Two of these look alike just if they're in the same row. No two of them match.
-const families: List<List<Text>> = [
+const known_families: List<List<Text>> = [
   ["St Mary's", "St Mary’s", "St Mary\u{2bc}s", "ST. MARYS", "stmarys"],
   ["Saint Mary's"],
   ["Işık", "IŞIK", "İşik", "Isik"],
@@ -84,7 +84,7 @@ const families: List<List<Text>> = [
   ["कोमल"],
 ]
 
-const all_spellings: List<Text> = families.flat_map(family => family)
+const all_spellings: List<Text> = known_families.flat_map(family => family)
 
 fn field_by_lot(edit rng: Rng) -> List<Entrant> {
   clubs = rng.sample(all_spellings, 12) + [""]
@@ -98,11 +98,11 @@ fn among(present: [Text], family: [Text]) -> List<Text> {
 }
 
 fn warnings_among(kind: Str, present: [Text]) -> Text {
-  families
+  known_families
     .map(family => among(present, family))
-    .filter(group => group.size > 1)
-    .sorted_by(group => group[0].char_list())
-    .map(group => warning(kind, "\"{group.join(`", "`)}\""))
+    .filter(family => family.size > 1)
+    .sorted_by(family => family[0].char_list())
+    .map(family => warning(kind, "\"{family.join(`", "`)}\""))
     .join("")
 }
 
@@ -146,7 +146,7 @@ test "a command that's refused gives no warning" with scenarios {
 
 fn reason_to_refuse(typed: Str, playing: [Text], withdrawn: [Text]) -> Text {
   if withdrawn.has(typed) { return "they have already withdrawn" }
-  family = families.first_where(row => row.has(typed)) else panic("it's one of the spellings")
+  family = known_families.first_where(row => row.has(typed)) else panic("it's one of the spellings")
   meant = among(playing, family)
   if meant.is_empty() { return "nobody in the draw has that name" }
   "nobody in the draw has that name. Did you mean \"{meant.join(`" or "`)}\"?"
@@ -173,7 +173,8 @@ test "withdraw never guesses, and suggests just the players who look alike" (num
 }
 
 fn return_warning(reserve: Text, withdrawn: [Text]) -> Text {
-  family = families.first_where(row => row.has(reserve)) else panic("it's one of the spellings")
+  family =
+    known_families.first_where(row => row.has(reserve)) else panic("it's one of the spellings")
   alike = among(withdrawn, family)
   if alike.is_empty() { return "" }
   "draw: warning: the reserve \"{reserve}\" looks like someone who has withdrawn: "
@@ -184,7 +185,7 @@ test "a reserve comes with a warning of just the withdrawn who look alike" (numb
     with scenarios {
   set_time_limit(120s)
   var rng = random.new(number)
-  var waiting = rng.sample(families, 4).flat_map(family => family), withdrawn = List<Text>()
+  var waiting = rng.sample(known_families, 4).flat_map(family => family), withdrawn = List<Text>()
   rng.shuffle(edit waiting)
   var field = waiting.split_off(waiting.size - 3).map(name => Entrant { name, club: "" })
   with_list(list_of(field), () => {

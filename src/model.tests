@@ -96,7 +96,8 @@ pub fn spreads_seeds(matches: [Match]) -> Bool {
   true
 }
 
-pub fn keeps_limits(matches: [Match], entrants: [Player]) -> Bool {
+// The bracket keeps every rule but the one about clubs.
+pub fn is_legal(matches: [Match], entrants: [Player]) -> Bool {
   holds_everyone_once(matches, entrants)
     and gives_byes_to_top_seeds(matches)
     and spreads_seeds(matches)
@@ -109,7 +110,7 @@ pub fn clash_count(matches: [Match]) -> Int {
 // Who plays whom in a first round, as indexes into the entrants.
 pub type Pairings = List<(Int, Int)>
 
-// Tries every bracket for a field of up to 8, and returns the pairings of those within the limits.
+// Tries every bracket for a field of up to 8, and returns the pairings of the legal ones.
 pub fn legal_pairings(entrants: [Player]) -> List<Pairings> {
   var found = Set<Pairings>()
   try_every_bracket(entrants, [], entrants, edit found)
@@ -117,7 +118,7 @@ pub fn legal_pairings(entrants: [Player]) -> List<Pairings> {
 }
 
 fn try_every_bracket(entrants: [Player], done: [Match], left: [Player], edit found: Set<Pairings>) {
-  if left.is_empty() and keeps_limits(done, entrants) {
+  if left.is_empty() and is_legal(done, entrants) {
     pairs =
       done.filter_map(pair => (try entrants.find(pair.first), try entrants.find(try pair.second)))
     found.add(pairs.sorted())

@@ -34,7 +34,7 @@ pub fn place(entrants: [Player], edit lots: Rng) -> List<Match> {
 
 // Returns the seeds that get a match to themselves, and then everyone else by lot. Seeds 3 and 4
 // draw lots for their places, as do 5 to 8, and so on. Within such a tier, those with byes draw
-// apart from those without, which keeps the byes evenly spread.
+// separately from those without, which keeps the byes evenly spread.
 fn line_up(entrants: [Player], match_count: Int, bye_count: Int, edit lots: Rng) -> List<Player> {
   proved require seeding.counts_up(entrants) and 0 <= bye_count < match_count <= entrants.size
   claim is_permutation(result, entrants)

@@ -5,11 +5,11 @@ fn placed(entrants: [Player], number: Int) -> List<Match> {
   place(entrants, edit lots)
 }
 
-test "every size of field and number of seeds keeps the limits" {
+test "every size of field and number of seeds gives a legal bracket" {
   for size in 2..=40 {
     for seed_count in 0..=size {
       entrants = model.field("-".repeat(size), seed_count)
-      expect model.keeps_limits(placed(entrants, 100 * size + seed_count), entrants)
+      expect model.is_legal(placed(entrants, 100 * size + seed_count), entrants)
     }
   }
 }

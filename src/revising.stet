@@ -103,19 +103,25 @@ fn move(edit groups: Groups, from: Int, at: Int, to: Int) {
 
 // Only the seeds who have just entered a higher tier, now ranked 2, 4, 8 and so on, can be out of
 // place. Each belongs in the half, quarter or eighth that has the vacancy. One who isn't there
-// already takes the vacancy, and leaves a new one for the next tier. No group grows past `limit`.
-fn spread_seeds(edit groups: Groups, leaver_rank: Int, leaver_place: Int, limit: ProofOnly<Int>) {
+// already takes the vacancy, and leaves a new one for the next tier. No group grows past
+// `max_size`.
+fn spread_seeds(
+  edit groups: Groups,
+  leaver_rank: Int,
+  leaver_place: Int,
+  max_size: ProofOnly<Int>,
+) {
   proved require are_sound(groups) and leaver_rank >= 1
   proved require are_spread_around(groups, leaver_place, leaver_rank)
-  proved require have_one_gap(groups, leaver_place, limit)
+  proved require have_one_gap(groups, leaver_place, max_size)
   claim are_regrouped(groups, old groups) and are_spread(groups)
-  claim at_most_one_is_empty(groups) and every group in groups { group.size <= limit }
+  claim at_most_one_is_empty(groups) and every group in groups { group.size <= max_size }
   claim if are_spread(old groups) { groups == old groups }
 
   var vacancy = leaver_place, rank = 1
   proof top_seed_is_free(groups, vacancy, leaver_rank)
   while rank < groups.size {
-    invariant are_regrouped(groups, old groups) and have_one_gap(groups, vacancy, limit)
+    invariant are_regrouped(groups, old groups) and have_one_gap(groups, vacancy, max_size)
     invariant are_spread_around(groups, vacancy, max(leaver_rank, rank + 1))
 
     proof rules.double_is_power(rank)

@@ -38,7 +38,7 @@ test "the check agrees with the model on brackets that were thrown together" {
       }
 
       lots.shuffle(edit matches)
-      is_right = model.keeps_limits(matches, field)
+      is_right = model.is_legal(matches, field)
         and model.clash_count(matches) == model.fewest_clashes(field, legal)
       expect (flaw(matches) is none) == is_right
     }

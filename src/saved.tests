@@ -12,7 +12,7 @@ test "a damaged file is read or refused, without a panic" (position: u16, byte: 
   var contents = encode(draw.make(model.field("aab-bac", 3), 1))
   contents[Int(position) % contents.size] = byte
   restored = decode(contents) catch _ { return }
-  expect model.keeps_limits(restored.matches, bracket.players_in(restored.matches))
+  expect model.is_legal(restored.matches, bracket.players_in(restored.matches))
 }
 
 const saved_before_apart: [u8] = embed "../test/published/open-revised.json"

@@ -56,8 +56,8 @@ fn about_look_alikes(kind: Str, spellings: [Name]) -> List<Text> {
     every b in spellings { warns_if_alike(result, a, b) }
   }
 
-  look_alikes.groups(spellings)
-    .map(group => "these {kind} look alike, but count as different: {quoted_list(group, ", ")}")
+  look_alikes.families(spellings)
+    .map(family => "these {kind} look alike, but count as different: {quoted_list(family, ", ")}")
 }
 
 fn about_clubs_like_none(clubs: [Name]) -> List<Text> {

@@ -6,13 +6,15 @@ pub spec fn firsts_are_spread(matches: [Match]) -> Bool {
   every a, pair in matches {
     (if pair.second is some(second) { second.rank() > matches.size })
       and every b, other in matches {
-        if a != b { are_apart(pair.first, a, other.first, b, matches.size) }
+        if a != b {
+          meet_late_enough(pair.first, a, other.first, b, matches.size)
+        }
       }
   }
 }
 
 // Two players in different matches can't meet too early.
-pub spec fn are_apart(one: Player, a: Int, other: Player, b: Int, match_count: Int) -> Bool {
+pub spec fn meet_late_enough(one: Player, a: Int, other: Player, b: Int, match_count: Int) -> Bool {
   left_when_meeting(a, b, match_count) < 2 * max(one.rank(), other.rank())
 }
 
@@ -35,7 +37,9 @@ proof fn firsts_follow_from_lines(matches: [Match]) {
 
   prove every a, pair in matches {
     every b, other in matches {
-      if a != b { are_apart(pair.first, a, other.first, b, matches.size) }
+      if a != b {
+        meet_late_enough(pair.first, a, other.first, b, matches.size)
+      }
     }
   } by {
     meeting_is_mutual(a, b, matches.size)

@@ -104,14 +104,16 @@ proof fn dealing_keeps_rules(matches: [Match], lineup: [Player], order: [Int]) {
 
   prove every a, pair in matches {
     every b, other in matches {
-      if a != b { rules.are_apart(pair.first, a, other.first, b, matches.size) }
+      if a != b {
+        rules.meet_late_enough(pair.first, a, other.first, b, matches.size)
+      }
     }
   } by {
     rules.meeting_is_a_round(a, b, order.size)
     left = rules.left_when_meeting(a, b, order.size)
     rules.half_is_power(left)
 
-    // The later of the two leaders is outside the tier that has to be kept apart until that round.
+    // The later of the two leaders is outside the tier whose seeds can't meet before that round.
     prove not seeding.is_in_top(lineup[max(order[a], order[b])], left / 2)
   }
 }

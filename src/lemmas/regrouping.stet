@@ -212,7 +212,7 @@ proof fn neighbors_were_spread(
   y = if merged == 1 { b } else if matches[2 * b].has(other) { 2 * b } else { 2 * b + 1 }
   rules.no_round_is_between(a, b, size, 1)
   if x != y {
-    prove rules.are_apart(matches[x].first, x, matches[y].first, y, matches.size)
+    prove rules.meet_late_enough(matches[x].first, x, matches[y].first, y, matches.size)
     prove rules.meeting(a, b, size) == rules.left_when_meeting(x, y, matches.size)
   }
 }

@@ -115,7 +115,9 @@ proof fn groups_make_a_bracket(groups: [List<Player>], matches: [Match]) {
 
   prove every a, pair in matches {
     every b, other in matches {
-      if a != b { rules.are_apart(pair.first, a, other.first, b, matches.size) }
+      if a != b {
+        rules.meet_late_enough(pair.first, a, other.first, b, matches.size)
+      }
     }
   } by {
     prove pair.first.seed is none or pair.first.seed != other.first.seed by {

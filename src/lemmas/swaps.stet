@@ -29,7 +29,7 @@ pub proof fn allowed_swap_keeps_limits(matches: [Match], ordinary: [Match], swap
   swap_keeps_byes(matches, swap)
   swap_keeps_order(matches, swap)
   swap_keeps_clashes_forced(matches, swap)
-  limits.groups_are_spread(after)
+  limits.tiers_are_spread(after)
   rules.spread_by_match(after)
   seeding.order_is_ignored(bracket.everyone_in(after), bracket.everyone_in(matches))
   names.order_is_ignored(bracket.everyone_in(after), bracket.everyone_in(matches), [])

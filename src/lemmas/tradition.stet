@@ -1,11 +1,11 @@
-// Why a first bracket has its seeds in their groups' matches, and its byes evenly spread.
+// Why a first bracket has its seeds in their tiers' matches, and its byes evenly spread.
 part of placing
 
 // However many of the leaders have byes, those are evenly spread.
 spec fn is_traditional_order(order: [Int]) -> Bool {
   opaque
   (every at, leader in order {
-    limits.group_at(at, order.size) / 2 <= leader < limits.group_at(at, order.size)
+    limits.tier_at(at, order.size) / 2 <= leader < limits.tier_at(at, order.size)
   }) and every cut in 0..=order.size { sections.are_even(below(order, cut)) }
 }
 
@@ -84,9 +84,9 @@ proof fn dealing_keeps_tradition(matches: [Match], lineup: [Player], order: [Int
   prove limits.bye_counts(matches) == below(order, 2 * order.size - lineup.size)
   prove splits_at(lineup, order.size, seed_count)
   prove every at, pair in matches { limits.suits_seeds(pair, at, matches.size) } by {
-    group = limits.group_at(at, order.size)
-    limits.group_is_a_power(at, order.size)
-    prove splits_at(lineup, group, seed_count)
-    if group > 1 { prove splits_at(lineup, group / 2, seed_count) }
+    tier = limits.tier_at(at, order.size)
+    limits.tier_is_a_power(at, order.size)
+    prove splits_at(lineup, tier, seed_count)
+    if tier > 1 { prove splits_at(lineup, tier / 2, seed_count) }
   }
 }

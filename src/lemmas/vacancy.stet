@@ -23,9 +23,9 @@ spec fn rank_beside(player: Player, missing_rank: Int) -> Int {
 }
 
 // Only the vacancy's group may be empty, and it has room for one more.
-spec fn have_one_gap(groups: [List<Player>], vacancy: Int, limit: Int) -> Bool {
+spec fn have_one_gap(groups: [List<Player>], vacancy: Int, max_size: Int) -> Bool {
   every at, group in groups {
-    if at == vacancy { group.size < limit } else { 1 <= group.size <= limit }
+    if at == vacancy { group.size < max_size } else { 1 <= group.size <= max_size }
   }
 }
 
