@@ -5,13 +5,11 @@ part lemmas/apart
 import random { Rng }
 import ./bracket { Match }
 import ./counts
-import ./limits
+import ./limits { max_matches, max_players }
 import ./players { Player }
 import ./sections { neighbor, section_of }
 import ./swaps { Side, Swap }
 import ./tally { Count, Tally }
-
-pub const max_players = 1024
 
 // A match, with each player as an index into the field.
 data Pair { first: Int, second: Int? }
@@ -25,7 +23,7 @@ type Search {
   members: List<Tally>,  // for each club
   byes: Tally,
 }
-  claim @pairs.size <= 512 and @pairs.size.is_power_of_two()
+  claim @pairs.size <= max_matches and @pairs.size.is_power_of_two()
   claim numbers_clubs(@club_of, @field, @members.size)
   claim every pair in @pairs { is_from(pair, @field.size) }
   claim @tiers.size == @pairs.size
@@ -47,7 +45,7 @@ spec fn is_bettered_by(matches: [Match], ordinary: [Match], swap: Swap) -> Bool 
 // Returns a bracket that no single swap would better. The swaps are tried in an order that's drawn
 // by lot, so names and clubs play no part in which are made.
 pub fn improved(ordinary: [Match], edit lots: Rng) -> List<Match> {
-  proved require limits.are_kept(ordinary, ordinary) and ordinary.size <= 512
+  proved require limits.are_kept(ordinary, ordinary) and ordinary.size <= max_matches
   claim limits.are_kept(result, ordinary) and is_unbettered(result, ordinary)
   claim if is_unbettered(ordinary, ordinary) {
     result == ordinary
@@ -62,7 +60,7 @@ pub fn improved(ordinary: [Match], edit lots: Rng) -> List<Match> {
     invariant limits.are_kept(search.matches(), ordinary)
     invariant search.matches() == ordinary
       or (counts.is_better(search.matches(), ordinary) and not is_unbettered(ordinary, ordinary))
-    decreases max(counts.weight(search.matches(), 11), 0)
+    decreases max(counts.weight(search.matches(), counts.max_stages), 0)
 
     spec before = search.matches()
     if not search.try_each(candidates) { break }
@@ -119,7 +117,7 @@ fn as_match(pair: Pair, field: [Player]) -> Match {
 }
 
 fn Search.new(matches: [Match]) -> Search {
-  proved require matches.size <= 512 and matches.size.is_power_of_two()
+  proved require matches.size <= max_matches and matches.size.is_power_of_two()
   claim result.matches() == matches
 
   var field = List<Player>(), pairs = List<Pair>()
@@ -429,7 +427,7 @@ fn Search.clubmates_in(self, level: Int, section: Int, pair: Pair) -> Int {
   proved require level >= 0 and 0 <= section < section_of(@pairs.size, level)
   proved require is_from(pair, @field.size)
   claim result == counts.clubmates_in(@matches(), level, section, match_of(pair, @field))
-  claim 0 <= result <= 2048
+  claim 0 <= result <= 2 * max_players
 
   proof tally_has_members(self, pair.first)
   proof tally_has_members(self, pair.second else pair.first)  // The same goes for an opponent.

@@ -2,6 +2,7 @@
 part lemmas/counts
 
 import ./bracket { Match }
+import ./limits { max_matches, max_rounds }
 import ./meetings { round_of }
 import ./players { Name }
 import ./sections { neighbor_of, section_of }

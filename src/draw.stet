@@ -47,7 +47,7 @@ pub fn make_apart(entrants: [Player], number: Int) -> Draw uses nothing {
   proved require rules.can_be_drawn(entrants)
   claim never panics except ["deep recursion"]
   claim terminates
-  claim fails == (entrants.size > 1024)
+  claim fails == (entrants.size > 1024)  // This is written out, so that it checks the constant.
   claim if succeeds {
     is_permutation(bracket.everyone_in(result.matches), entrants)
       and result.number == number
@@ -68,7 +68,7 @@ pub fn make_apart(entrants: [Player], number: Int) -> Draw uses nothing {
     }
   }
 
-  if entrants.size > apart.max_players { fail TooManyPlayers {} }
+  if entrants.size > limits.max_players { fail TooManyPlayers {} }
   ordinary = make(entrants, number)
   proof bracket.each_match_played_adds_one(ordinary.matches)
 

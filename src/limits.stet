@@ -6,6 +6,11 @@ import ./players { Player }
 import ./rules
 import ./sections
 
+// The largest field, which is a power of two, and the size of its bracket.
+pub const max_players = 1024
+pub const max_matches = max_players / 2
+pub const max_rounds = max_players.trailing_zeros()
+
 pub spec fn are_kept(matches: [Match], ordinary: [Match]) -> Bool {
   rules.is_valid(matches, [])
     and matches.size == ordinary.size

@@ -3,9 +3,9 @@ import cli
 import csv
 import io
 import system
-import ./apart
 import ./draw { Draw }
 import ./entrants
+import ./limits
 import ./names
 import ./players { Player }
 import ./report
@@ -71,7 +71,7 @@ fn make(list: cli.File, options: Make) -> Outcome {
 
   drawn = if options.apart {
     draw.make_apart(listing.entrants, options.number) catch _ {
-      limit = apart.max_players.with_commas()
+      limit = limits.max_players.with_commas()
       fail Refusal { message: "{list.text()}: --apart can draw at most {limit} players" }
     }
   } else {

@@ -1,9 +1,10 @@
 // A count for each match in a bracket, with the total for each of its sections.
+import ./limits { max_matches, max_players }
 import ./sections { section_of }
 
-// A match has two lines, and `--apart` takes no bracket of over 1,024.
+// A match has two lines, and no section has more than the largest bracket.
 pub type Count = Int where 0 <= it <= 2
-type Total = Int where 0 <= it <= 1024
+type Total = Int where 0 <= it <= max_players
 
 pub type Tally { levels: List<List<Total>> }
   claim @levels.size > 0 and adds_up(@levels, @levels[0])
@@ -11,7 +12,7 @@ pub type Tally { levels: List<List<Total>> }
 pub spec fn Tally.counts(self) -> [Int] { @levels.get(0) else [] }
 
 spec fn adds_up(levels: [List<Total>], counts: [Int]) -> Bool {
-  counts.size <= 512
+  counts.size <= max_matches
     and counts.size.is_power_of_two()
     and (every count in counts { 0 <= count <= 2 })
     and section_of(counts.size, levels.size) == 0
@@ -25,7 +26,7 @@ spec fn has_totals(totals: [Total], counts: [Int], level: Int) -> Bool {
 }
 
 pub fn Tally.new(counts: [Count]) -> Tally {
-  proved require counts.size <= 512 and counts.size.is_power_of_two()
+  proved require counts.size <= max_matches and counts.size.is_power_of_two()
   claim result.counts() == counts
 
   spec zeros = counts.map(_ => 0)

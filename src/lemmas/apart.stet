@@ -70,7 +70,7 @@ proof fn tally_has_members(search: Search, index: Int) {
 }
 
 proof fn improvement_keeps_limits(matches: [Match], start: [Match], swap: Swap) {
-  require limits.are_kept(matches, start), improves(matches, swap), matches.size <= 512
+  require limits.are_kept(matches, start), improves(matches, swap), matches.size <= max_matches
   require matches == start or counts.is_better(matches, start)
   claim limits.are_kept(swaps.made(matches, swap), start)
   claim counts.is_better(swaps.made(matches, swap), start)
@@ -83,7 +83,7 @@ proof fn improvement_keeps_limits(matches: [Match], start: [Match], swap: Swap) 
 
 // Of the swaps that keep the limits, `improves` misses none that's better, and takes no other.
 proof fn improving_is_bettering(matches: [Match], ordinary: [Match]) {
-  require limits.are_kept(matches, ordinary), matches.size <= 512
+  require limits.are_kept(matches, ordinary), matches.size <= max_matches
   claim is_unbettered(matches, ordinary) == every swap: Swap { not improves(matches, swap) }
 
   prove every swap: Swap {

@@ -12,32 +12,39 @@ pub proof fn better_is_transitive(best: [Match], middle: [Match], worst: [Match]
   claim is_better(best, worst)
 }
 
+// There's a count for each round, and one more for the meetings after byes.
+pub const max_stages = max_rounds + 1
+
+// Each of a match's two players could be a clubmate of both players in every other.
+const max_pairs_per_match = 4 * max_matches
+const weight_base = max_pairs_per_match * max_matches + 1
+
 // Puts the counts in one number, as digits in a base that none of them reaches.
 pub spec fn weight(matches: [Match], stages: Int) -> Int {
   if stages <= 0 {
     0
   } else {
-    2_000_000 * weight(matches, stages - 1) + count(matches, stages - 1)
+    weight_base * weight(matches, stages - 1) + count(matches, stages - 1)
   }
 }
 
-// So a bracket can't be bettered forever. One of 512 matches has ten rounds, and eleven counts.
+// So a bracket can't be bettered forever.
 pub proof fn better_weighs_less(one: [Match], other: [Match]) {
-  require is_better(one, other), one.size <= 512, other.size <= 512
-  claim 0 <= weight(one, 11) < weight(other, 11)
+  require is_better(one, other), one.size <= max_matches, other.size <= max_matches
+  claim 0 <= weight(one, max_stages) < weight(other, max_stages)
 
   prove every stage: Int {
     if stage >= 0 and agree_before(one, other, stage) and count(one, stage) < count(other, stage) {
-      0 <= weight(one, 11) < weight(other, 11)
+      0 <= weight(one, max_stages) < weight(other, max_stages)
     }
   } by {
     count_is_small(one, stage)
-    weights_follow_counts(one, other, stage, 11)
+    weights_follow_counts(one, other, stage, max_stages)
   }
 }
 
 proof fn weights_follow_counts(one: [Match], other: [Match], stage: Int, stages: Int) {
-  require one.size <= 512, other.size <= 512, stage >= 0, stages >= 0
+  require one.size <= max_matches, other.size <= max_matches, stage >= 0, stages >= 0
   require agree_before(one, other, stage), count(one, stage) < count(other, stage)
   claim 0 <= weight(one, stages)
   claim if stages <= stage {
@@ -54,34 +61,35 @@ proof fn weights_follow_counts(one: [Match], other: [Match], stage: Int, stages:
 }
 
 proof fn count_is_small(matches: [Match], stage: Int) {
-  require matches.size <= 512
-  claim 0 <= count(matches, stage) < 2_000_000 and (stage <= 10 or count(matches, stage) == 0)
+  require matches.size <= max_matches
+  claim 0 <= count(matches, stage) < weight_base
+    and (stage <= max_rounds or count(matches, stage) == 0)
 
   if stage >= 2 { pairs_are_few(matches, matches.size, stage) }
 }
 
 proof fn pairs_are_few(matches: [Match], end: Int, round: Int) {
-  require 0 <= end <= matches.size <= 512
+  require 0 <= end <= matches.size <= max_matches
   claim 0
     <= pairs_meeting(matches, end, Rounds { first: round, last: round })
-    <= if round > 10 { 0 } else { 2048 * end }
+    <= if round > max_rounds { 0 } else { max_pairs_per_match * end }
   decreases end
 
   if end == 0 { return }
   pairs_are_few(matches, end - 1, round)
-  if round > 10 {
+  if round > max_rounds {
     nobody_meets_late(matches[end - 1], end - 1, matches, end - 1, round)
   }
 }
 
 proof fn nobody_meets_late(pair: Match, at: Int, matches: [Match], end: Int, round: Int) {
-  require 0 <= end <= matches.size <= 512, 0 <= at < 512, round > 10
+  require 0 <= end <= matches.size <= max_matches, 0 <= at < max_matches, round > max_rounds
   claim met_by(pair, at, matches, end, Rounds { first: round, last: round }) == 0
   decreases end
 
   if end == 0 { return }
   nobody_meets_late(pair, at, matches, end - 1, round)
-  meetings.round_is_by_section(at, end - 1, 9)
+  meetings.round_is_by_section(at, end - 1, max_rounds - 1)
 }
 
 pub proof fn swap_changes_clashes(matches: [Match], swap: Swap) {
