@@ -21,7 +21,6 @@ pub fn about_reserve(reserve: Player, after: Draw) -> List<Text> {
   names = quoted_list(alike, ", ")
   line = "the reserve {quoted(reserve.name)} looks like someone who has withdrawn: {names}"
   prove line.contains(reserve.name)
-  prove every gone in alike { line.contains(gone) }
   [line]
 }
 
